@@ -1,0 +1,24 @@
+# Notes
+
+## Open questions about the spec
+- **When are setups grouped?** Sharing needs several setups to be seen together, but an update
+  mustn't alter another setup. So an upload changes no download by itself. Staff then publish the
+  setups that they name, and only those get new lists of layers.
+- **What is the layer limit?** The spec gives no number. There's one limit for the whole store. It
+  starts at 8, and a publication may change it.
+- **Is a file more than a path and bytes?** Here it isn't. Modes, owners, times, links and empty
+  folders aren't kept, so a program that's unpacked from a layer isn't marked as executable.
+- **Do `Readme` and `README` clash?** Paths are compared byte for byte, since the spec doesn't say
+  what the laptops run. On a disk that ignores case, one of the two would overwrite the other.
+- **Is anything ever deleted?** Layers and contents are kept for good, since a technician may still
+  have a list that names them. The disk only grows.
+
+## Rules that must always hold
+1. A setup's layers unpack to exactly the paths and bytes that were uploaded for it. Nothing is
+   missing, nothing is extra, and no path comes twice.
+2. No setup has more layers than the limit.
+3. A layer that I downloaded once is the same whenever I download it again.
+4. Uploading or publishing one setup never changes what I download for another.
+5. If I fetch what a visit's list says, I have every layer of every setup that I named. It never has
+   me fetch a layer twice, one that I hold, or one that I don't need.
+6. Only imaging staff can change anything, and only they and technicians can read anything.
