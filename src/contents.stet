@@ -6,7 +6,8 @@ import sha256 { Sha256 }
 import server/http { Request, Staff }
 import server/verbs { Verbs }
 import ./digest { Digest }
-import ./state { database, max_content_bytes, Content, ContentSize }
+import ./file_sets { max_content_bytes, ContentSize }
+import ./state { database, Content }
 
 pub type Folder { path: Path }
 

@@ -8,6 +8,7 @@ import server/config
 import server/http
 import server/saved_state
 import ./contents
+import ./setups
 import ./state { database }
 
 const technician_role = 0
@@ -35,6 +36,7 @@ fn sign_in(callers: Callers, request: http.SignInRequest) -> auth.SignIn<Text> {
 
 fn add_routes(edit router: http.Router<Text>) {
   contents.add_routes(edit router)
+  setups.add_routes(edit router)
   router.health("/healthz", () => true)
 }
 

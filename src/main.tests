@@ -1,7 +1,8 @@
 // These tests run the real server on a simulated network, disk and clock.
 import codec
+import json
 import sha256
-import server/scenarios { Reply, TestClient, anonymous, as_user }
+import server/scenarios { Reply, TestClient, anonymous, as_user, kill, start }
 
 with scenarios
 
@@ -39,5 +40,67 @@ test "only staff can upload a content" {
   with_server(() => {
     expect put_content(technician(), "tea").status() == 403
     expect put_content(anonymous(), "tea").status() == 401
+  })
+}
+
+// In these tests a file is written as "path=content".
+fn content_of(file: Str) -> Str { file.cut('=').1 else panic("a file is path=content") }
+
+data SentFile is json.Json { path: Text, sha256: Text }
+
+fn put_setup(client: TestClient, name: Str, files: [Text]) -> Reply {
+  sent = files.map(file => SentFile { path: file.cut('=').0, sha256: hash_of(content_of(file)) })
+  client.put("/setups/{name}", json.object().put("files", sent).finish())
+}
+
+// Uploads a setup as a client would, sending only the contents that the server lacks. Returns its
+// version.
+fn upload(name: Str, files: [Text]) -> Text {
+  first = put_setup(staff(), name, files)
+  if first.status() == 200 { return first.text_at("uploaded_version") }
+  for file in files {
+    content = content_of(file)
+    if first.contains(hash_of(content)) { expect put_content(staff(), content).status() == 204 }
+  }
+
+  put_setup(staff(), name, files).text_at("uploaded_version")
+}
+
+test "a setup is refused until its contents are stored" {
+  with_server(() => {
+    _ = put_content(staff(), "tea")
+    refused = put_setup(staff(), "art", ["a=tea", "b=milk", "c=milk"])
+    expect refused.status() == 409 and refused.text_at("error") == "missing_contents"
+    expect refused.json_at("missing") == json.encode([hash_of("milk")])
+    expect technician().get("/setups/art").status() == 404
+
+    _ = put_content(staff(), "milk")
+    expect put_setup(technician(), "art", ["a=tea"]).status() == 403
+    expect put_setup(staff(), "art", ["a=tea", "b=milk", "c=milk"]).status() == 200
+  })
+}
+
+test "a setup with a bad or clashing path is refused" {
+  with_server(() => {
+    _ = put_content(staff(), "tea")
+    expect put_setup(staff(), "art", ["../a=tea"]).text_at("field") == "files[0].path"
+    clash = put_setup(staff(), "art", ["a/b=tea", "a=tea"])
+    expect clash.status() == 400 and clash.text_at("error") == "path_clash"
+    expect clash.text_at("field") == "a"
+    expect technician().get("/setups").int_at("setups.size") == 0
+  })
+}
+
+test "a setup's version depends only on its files, and survives a crash" {
+  with_server(() => {
+    version = upload("art", ["b=milk", "a=tea"])
+    expect version == hash_of("{hash_of("tea")}  a\n{hash_of("milk")}  b\n")
+    expect upload("math", ["a=tea", "b=milk"]) == version
+
+    kill()
+    start([])
+    expect technician().get("/setups/art").text_at("uploaded_version") == version
+    next = technician().get("/setups?limit=1").text_at("next")
+    expect technician().get("/setups?from={next}").text_at("setups.0.name") == "math"
   })
 }

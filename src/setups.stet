@@ -1,0 +1,97 @@
+// The routes that upload and show setups.
+import error
+import json { Json }
+import server/http { Request, Response, SignedIn, Staff }
+import server/verbs { Verbs }
+import ./digest { Digest }
+import ./file_sets { File, FilePath, Listing }
+import ./state { database, FileId, SetupName, State, Upload }
+
+const max_files = 250_000
+
+// Other writers wait for a change, so a setup's files are numbered a batch at a time.
+const files_per_change = 5_000
+
+pub fn add_routes(edit router: http.Router<Text>) {
+  router.read("GET /setups", list)
+  router.read("GET /setups/:name", show)
+
+  large = http.Options { max_body: 64 << 20, memory: 1 << 30, cpu: 10s, time_limit: 10m }
+  router.with(large, group => group.write("PUT /setups/:name", upload))
+}
+
+data SetupView { name: Text, uploaded_version: Text }
+SetupView is Json { writes_null = true }
+
+fn view(name: Str, upload: Upload) -> SetupView {
+  SetupView { name, uploaded_version: upload.version }
+}
+
+fn show(_: SignedIn<Text>, request: Request, name: SetupName) -> SetupView {
+  database.read(request, state => view(name, error.found(state.uploads.get(name))))
+}
+
+type PageSize = Int where 1 <= it <= 200
+data Wanted is http.Query { from: Text = "", limit: PageSize = 50 }
+
+data SetupPage { setups: List<SetupView>, next: Text? }
+SetupPage is Json { writes_null = true }
+
+fn list(_: SignedIn<Text>, request: Request, wanted: Wanted) -> SetupPage {
+  database.read(request, state => {
+    page = state.uploads.all().page(wanted.from, wanted.limit, (name, row) => some(view(name, row)))
+    SetupPage { setups: page.items, next: page.next }
+  })
+}
+
+data Entry { path: FilePath, sha256: Digest }
+type Entries = List<Entry> where it.size <= max_files, "may have at most 250,000 files"
+data Manifest is Json { files: Entries }
+
+data MissingContents is Json {
+  error: Text = "missing_contents",
+  message: Text = "Upload these contents, and then send the setup again.",
+  missing: List<Digest>,
+}
+
+// Returns the manifest's files in the order of their paths, with the sizes of their contents.
+fn find_contents(state: State, manifest: Manifest) -> List<File> {
+  var files = List<File>(), missing = Set<Digest>()
+  for entry in manifest.files {
+    match state.contents.get(entry.sha256) {
+      some(content) =>
+        files.push(File { path: entry.path, sha256: entry.sha256, size: content.size })
+      none => _ = missing.add(entry.sha256)
+    }
+  }
+
+  if not missing.is_empty() { fail MissingContents { missing: missing.keys() } }
+  files.sort_by(file => file.path[..])
+  files
+}
+
+fn upload(caller: Staff<Text>, request: Request, name: SetupName, manifest: Manifest) -> Response {
+  clash = request.compute(() => file_sets.find_clash(manifest.files.map(entry => entry.path)))
+  if clash is some(path) {
+    reason = error.bad_request("is listed twice, or is also a folder", code: "path_clash")
+    fail error.with_field(reason, path)
+  }
+
+  // Contents are never removed, so they're still there when the setup is saved.
+  files = database.read(request, state => find_contents(state, manifest)) catch MissingContents(e) {
+    return http.json(409, json.encode(e))
+  }
+
+  var ids = List<FileId>(), listing = Listing.new()
+  for batch in files.chunks(files_per_change) {
+    ids.append(database.change(caller, (state, _) => batch.map(file => state.number_file(file))))
+    for file in batch { listing.add(file) }
+  }
+
+  ids.sort()
+  new_upload = Upload { version: listing.digest(), files: ids }
+  database.write(request, caller, (state, _) => {
+    state.uploads.put(name, new_upload)
+    http.json_of(200, view(name, new_upload))
+  })
+}
