@@ -31,6 +31,8 @@ fn is_setup_name(name: Str) -> Bool {
 // and `files` is in increasing order.
 pub data Upload { version: Digest, files: List<FileId> }
 
+pub type LayerLimit = Int where 1 <= it <= 1_000
+
 pub type State {
   pub contents: store.Table<Digest, Content> = store.Table(),
   pub files: store.Table<FileId, File, store.InMemory, FileIndexes> = store.Table(),
