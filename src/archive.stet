@@ -1,0 +1,68 @@
+// The tar format (POSIX pax) in which a layer is downloaded: for each file a header, its bytes and
+// padding, and then an end marker.
+//
+// Layers are written afresh for each download. So any change to these bytes would change layers
+// that have already been published.
+import ./file_sets { File }
+
+const block_size = 512
+
+// What fits in a plain header. Anything else goes in an extended one before it.
+const max_plain_path = 100
+const max_plain_size = (1 << 33) - 1
+
+pub const end_marker: List<u8> = List.filled(2 * block_size, u8(0))
+
+// How many bytes a file adds to an archive.
+pub fn entry_size(file: File) -> Size { header(file).size + file.size + padding(file.size).size }
+
+pub fn padding(size: Size) -> List<u8> { List.filled(size.round_up(block_size) - size, u8(0)) }
+
+pub fn header(file: File) -> List<u8> {
+  if file.path.size <= max_plain_path and file.path.is_ascii() and file.size <= max_plain_size {
+    return plain_header(file.path, file.size, '0')
+  }
+
+  records = pax_record("path", file.path) + pax_record("size", "{file.size}")
+  concat([
+    plain_header("PaxHeader", records.size, 'x'),
+    records,
+    padding(records.size),
+    // A reader takes the path and the size from the records, and not from here.
+    plain_header(file.path.first_bytes(max_plain_path), min(file.size, max_plain_size), '0'),
+  ])
+}
+
+// A record begins with its own length, which counts those digits too.
+fn pax_record(key: Str, value: Str) -> Text {
+  rest = " {key}={value}\n"
+  var length = rest.size
+  while "{length}".size + rest.size > length { length += 1 }
+  "{length}{rest}"
+}
+
+// Every file has mode 644, and root and 1970 for its owner and time.
+fn plain_header(name: Str, size: Size, kind: u8) -> List<u8> {
+  require name.size <= max_plain_path, size <= max_plain_size
+
+  var block = List.filled(block_size, u8(0))
+  put(edit block, 0, name)
+  put(edit block, 100, "0000644")
+  put(edit block, 108, "0000000")
+  put(edit block, 116, "0000000")
+  put(edit block, 124, size.to_radix(8, 11))
+  put(edit block, 136, "00000000000")
+  put(edit block, 148, "        ")  // The checksum is taken with spaces in its own place.
+  block[156] = kind
+  put(edit block, 257, "ustar")
+  put(edit block, 263, "00")
+
+  checksum = block.sum(byte => Int(byte))
+  put(edit block, 148, checksum.to_radix(8, 6))
+  block[154] = 0
+  block
+}
+
+fn put(edit block: List<u8>, at: Size, field: [u8]) {
+  for i, byte in field { block[at + i] = byte }
+}
