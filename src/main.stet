@@ -8,6 +8,7 @@ import server/config
 import server/http
 import server/saved_state
 import ./contents
+import ./publications
 import ./setups
 import ./state { database }
 
@@ -37,6 +38,7 @@ fn sign_in(callers: Callers, request: http.SignInRequest) -> auth.SignIn<Text> {
 fn add_routes(edit router: http.Router<Text>) {
   contents.add_routes(edit router)
   setups.add_routes(edit router)
+  publications.add_routes(edit router)
   router.health("/healthz", () => true)
 }
 
@@ -46,7 +48,7 @@ fn main() {
   port = settings.port("PORT") else 8080
   data = settings.path("DATA") else "data"
   callers = read_callers()
-  http_config = http.Config { max_body: 65_536, staff_role }
+  http_config = http.Config { max_body: 1 << 20, staff_role }
 
   // Check the settings first, since opening the data may upgrade it, and that can't be undone.
   http_config.validate(host)

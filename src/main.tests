@@ -104,3 +104,42 @@ test "a setup's version depends only on its files, and survives a crash" {
     expect technician().get("/setups?from={next}").text_at("setups.0.name") == "math"
   })
 }
+
+fn publish(names: [Text]) -> Reply {
+  staff().post("/publications", json.object().put("setups", names).finish())
+}
+
+fn layers_of(name: Str) -> List<Text> {
+  json.decode<List<Text>>(technician().get("/setups/{name}").json_at("layers"))
+}
+
+// The id that a layer of these files should have. They're given in the order of their paths.
+fn layer_id(files: [Text]) -> Text {
+  hash_of(files.map(file => "{hash_of(content_of(file))}  {file.cut('=').0}\n").join(""))
+}
+
+test "setups that are published together share a layer" {
+  with_server(() => {
+    version = upload("art", ["os=kernel", "app=paint"])
+    _ = upload("math", ["os=kernel", "app=graphs"])
+    expect technician().get("/setups/art").json_at("layers") == "null"
+
+    // A layer of one small file takes 2,048 bytes.
+    summary = publish(["art", "math", "art"])
+    expect summary.body
+      == `{"layer_count":3,"bytes":6144,"new_bytes":6144,"bytes_without_sharing":8192}`
+    expect layers_of("art") == [layer_id(["os=kernel"]), layer_id(["app=paint"])].sorted()
+    expect layers_of("math") == [layer_id(["os=kernel"]), layer_id(["app=graphs"])].sorted()
+    expect technician().get("/setups/art").text_at("published_version") == version
+  })
+}
+
+test "a publication that's refused publishes nothing" {
+  with_server(() => {
+    _ = upload("art", ["os=kernel"])
+    refused = publish(["art", "music"])
+    expect refused.status() == 404 and refused.text_at("field") == "music"
+    expect technician().post("/publications", `{"setups":["art"]}`).status() == 403
+    expect technician().get("/setups/art").json_at("published_version") == "null"
+  })
+}

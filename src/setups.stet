@@ -20,15 +20,28 @@ pub fn add_routes(edit router: http.Router<Text>) {
   router.with(large, group => group.write("PUT /setups/:name", upload))
 }
 
-data SetupView { name: Text, uploaded_version: Text }
+// The two versions differ while an upload is waiting to be published.
+data SetupView {
+  name: Text,
+  uploaded_version: Text,
+  published_version: Text?,
+  layers: List<Digest>?,
+}
+
 SetupView is Json { writes_null = true }
 
-fn view(name: Str, upload: Upload) -> SetupView {
-  SetupView { name, uploaded_version: upload.version }
+fn view(state: State, name: SetupName, upload: Upload) -> SetupView {
+  published = state.published.get(name)
+  SetupView {
+    name,
+    uploaded_version: upload.version,
+    published_version: published?.version,
+    layers: published?.layers,
+  }
 }
 
 fn show(_: SignedIn<Text>, request: Request, name: SetupName) -> SetupView {
-  database.read(request, state => view(name, error.found(state.uploads.get(name))))
+  database.read(request, state => view(state, name, error.found(state.uploads.get(name))))
 }
 
 type PageSize = Int where 1 <= it <= 200
@@ -39,7 +52,8 @@ SetupPage is Json { writes_null = true }
 
 fn list(_: SignedIn<Text>, request: Request, wanted: Wanted) -> SetupPage {
   database.read(request, state => {
-    page = state.uploads.all().page(wanted.from, wanted.limit, (name, row) => some(view(name, row)))
+    page = state.uploads.all()
+      .page(wanted.from, wanted.limit, (name, row) => some(view(state, name, row)))
     SetupPage { setups: page.items, next: page.next }
   })
 }
@@ -92,6 +106,6 @@ fn upload(caller: Staff<Text>, request: Request, name: SetupName, manifest: Mani
   new_upload = Upload { version: listing.digest(), files: ids }
   database.write(request, caller, (state, _) => {
     state.uploads.put(name, new_upload)
-    http.json_of(200, view(name, new_upload))
+    http.json_of(200, view(state, name, new_upload))
   })
 }

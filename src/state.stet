@@ -21,6 +21,8 @@ FileIndexes is store.Indexes<FileId, File> {
 
 pub type SetupName = Text where is_setup_name(it), "must be up to 100 letters, digits, ., _ and -"
 
+pub type SetupNames = List<SetupName> where it.size <= 1_000, "may name at most 1,000 setups"
+
 fn is_setup_name(name: Str) -> Bool {
   1 <= name.size <= 100
     and name[0] != '.'
@@ -31,12 +33,22 @@ fn is_setup_name(name: Str) -> Bool {
 // and `files` is in increasing order.
 pub data Upload { version: Digest, files: List<FileId> }
 
+// One download, whose key is the digest of its files' listing. `files` is in increasing order, and
+// `bytes` is the size of the archive.
+pub data Layer { files: List<FileId>, bytes: Size }
+
+// What technicians download for a setup, and the version of the upload that it was made from.
+pub data Published { version: Digest, layers: List<Digest> }
+
 pub type LayerLimit = Int where 1 <= it <= 1_000
 
 pub type State {
   pub contents: store.Table<Digest, Content> = store.Table(),
   pub files: store.Table<FileId, File, store.InMemory, FileIndexes> = store.Table(),
   pub uploads: store.Table<SetupName, Upload> = store.Table(),
+  pub layers: store.Table<Digest, Layer> = store.Table(),
+  pub published: store.Table<SetupName, Published> = store.Table(),
+  pub layer_limit: LayerLimit = 8,
 }
 
 pub State is store.Tables
@@ -54,11 +66,40 @@ pub fn State.number_file(edit self, file: File) -> FileId {
   id
 }
 
+pub fn State.file(self, id: FileId) -> File {
+  @files.get(id) else panic("a file that has a number is never removed")
+}
+
+// New downloads for some setups. `layers` has each layer that they use, new or not.
+pub data Plan { limit: LayerLimit, layers: Map<Digest, Layer>, setups: Map<SetupName, Published> }
+
+pub fn State.publish(edit self, plan: Plan) {
+  for id, layer in plan.layers {
+    if not @layers.has(id) { @layers.insert(id, layer) }
+  }
+
+  for name, setup in plan.setups { @published.put(name, setup) }
+  @layer_limit = plan.limit
+}
+
+// Returns whether these layers, put together, are the setup's latest upload.
+fn State.is_exact(self, name: SetupName, setup: Published) -> Bool {
+  upload = @uploads.get(name) else return false
+  var combined = List<FileId>()
+  for id in setup.layers {
+    layer = @layers.get(id) else return false
+    combined.extend(layer.files)
+  }
+
+  combined.sort()
+  setup.version == upload.version and combined == upload.files
+}
+
 pub State is saved_state.Stored {
   // This runs after every change. If a rule is broken, nothing is saved.
   fn rules(before: State, after: State, edit tx: Tx) {
     // A new table won't compile until it's listed here.
-    State { contents, files, uploads: _ } = after
+    State { contents, files, uploads: _, layers, published, layer_limit } = after
 
     tx.guard_rule("a content never changes", contents.all_old_rows(before.contents, _ => false))
     tx.guard_rule("a file never changes", files.all_old_rows(before.files, _ => false))
@@ -69,5 +110,24 @@ pub State is saved_state.Stored {
     })
 
     tx.guard_rule("a file's content is stored", are_stored)
+    tx.guard_rule("a layer never changes", layers.all_old_rows(before.layers, _ => false))
+
+    are_exact = published.all_changes(before.published, (name, _, new_setup) => {
+      after.is_exact(name, new_setup else return true)
+    })
+
+    tx.guard_rule("a setup's layers are exactly its upload", are_exact)
+
+    within_limit = if layer_limit < before.layer_limit {
+      published.all().values().all(setup => setup.layers.size <= layer_limit)
+    } else {
+      published.all_new_values(
+        before.published,
+        setup => setup.layers.size,
+        size => size <= layer_limit,
+      )
+    }
+
+    tx.guard_rule("no setup exceeds the layer limit", within_limit)
   }
 }

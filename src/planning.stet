@@ -1,0 +1,69 @@
+// Works out the layers for some setups. Nothing here is trusted: `State.rules` checks a plan as
+// it's saved.
+import error
+import ./archive
+import ./digest { Digest }
+import ./file_sets { File, Listing }
+import ./grouping
+import ./merging
+import ./state { FileId, Layer, LayerLimit, Plan, Published, SetupName, State }
+
+// Returns layers for the latest uploads of the named setups.
+pub fn plan(state: State, names: [SetupName], limit: LayerLimit) -> Plan {
+  var versions = List<Digest>(), needs = List<List<FileId>>()
+  for name in names {
+    upload = state.uploads.get(name)
+      else fail error.with_field(error.not_found("no setup has this name"), name)
+    versions.push(upload.version)
+    needs.push(upload.files)
+  }
+
+  catalog = Catalog.of(state, needs)
+  groups = grouping.group_files(needs, id => catalog.entry(id).bytes)
+
+  var layers = Map<Digest, Layer>(), stacks = List.filled_by(names.size, _ => List<Digest>())
+  for group in merging.merge_to_limit(groups, names.size, limit) {
+    id = catalog.digest_of(group.files)
+    for setup in group.setups.iter() { stacks[setup].push(id) }
+    layers[id] = Layer { files: group.files, bytes: group.bytes + archive.end_marker.size }
+  }
+
+  var setups = Map<SetupName, Published>()
+  for i, name in names {
+    setups[name] = Published { version: versions[i], layers: stacks[i].sorted() }
+  }
+
+  Plan { limit, layers, setups }
+}
+
+// The files that a plan is about, each read from the store once. `entries` is in the order of their
+// paths.
+type Catalog { entries: List<Entry>, positions: Map<FileId, Size> }
+data Entry { id: FileId, file: File, bytes: Size }
+
+fn Catalog.of(state: State, needs: [List<FileId>]) -> Catalog {
+  var ids = Set<FileId>()
+  for files in needs { ids.extend(files) }
+
+  var entries = ids.map(id => {
+    file = state.file(id)
+    Entry { id, bytes: archive.entry_size(file), file }
+  })
+
+  entries.sort_by(entry => entry.file.path[..])
+  var positions = Map<FileId, Size>()
+  for position, entry in entries { positions[entry.id] = position }
+  Catalog { entries, positions }
+}
+
+fn Catalog.position(self, id: FileId) -> Size {
+  @positions.get(id) else panic("the catalog has each file that's needed")
+}
+
+fn Catalog.entry(self, id: FileId) -> read Entry { @entries[@position(id)] }
+
+fn Catalog.digest_of(self, files: [FileId]) -> Digest {
+  var listing = Listing.new()
+  for position in files.map(id => @position(id)).sorted() { listing.add(@entries[position].file) }
+  listing.digest()
+}
