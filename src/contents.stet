@@ -47,3 +47,19 @@ fn upload(caller: Staff<Text>, edit out: http.Stream, sha256: Digest, request: R
 
   out.send(http.empty(204))
 }
+
+// Passes a stored content to `add` in chunks. It fails at the end if the disk has damaged it, so
+// that a download breaks off instead of seeming complete.
+pub fn read(sha256: Digest, add: fn([u8]) fails error.Error) {
+  file = io.open(path_of(sha256)) catch io.Error { reason: :missing, .. } {
+    fail error.other("the content {sha256} is lost")
+  }
+
+  var hash = Sha256.new(), at: Size = 0
+  while file.next_at(edit at) is some(chunk) {
+    hash.add(chunk)
+    add(chunk)
+  }
+
+  if digest.finish(hash) != sha256 { fail error.other("the content {sha256} is damaged") }
+}

@@ -8,6 +8,7 @@ import server/config
 import server/http
 import server/saved_state
 import ./contents
+import ./layers
 import ./publications
 import ./setups
 import ./state { database }
@@ -39,6 +40,7 @@ fn add_routes(edit router: http.Router<Text>) {
   contents.add_routes(edit router)
   setups.add_routes(edit router)
   publications.add_routes(edit router)
+  layers.add_routes(edit router)
   router.health("/healthz", () => true)
 }
 

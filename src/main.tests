@@ -143,3 +143,60 @@ test "a publication that's refused publishes nothing" {
     expect technician().get("/setups/art").json_at("published_version") == "null"
   })
 }
+
+// Returns the files in a tar archive, as "path=content". It only reads plain headers.
+fn unpack(tar: [u8]) -> List<Text> {
+  var files = List<Text>(), at = 0
+  while tar[at] != 0 {
+    path = tar[at..at + 100].cut(0).0.utf8_lossy()
+    size = Int(tar[at + 124..at + 135].parse_digits(8) else panic("a size is octal"))
+    files.push("{path}={tar[at + 512..at + 512 + size].utf8_lossy()}")
+    at += 512 + size.round_up(512)
+  }
+
+  expect tar[at..] == List.filled(1024, u8(0))
+  files
+}
+
+fn download(id: Str) -> List<Text> {
+  reply = technician().get("/layers/{id}/tar")
+  expect reply.status() == 200
+  unpack(reply.bytes())
+}
+
+test "a layer is listed and downloaded in the order of its paths" {
+  with_server(() => {
+    files: List<Text> = [
+      "a/empty=",
+      "b={"x".repeat(512)}",
+      "c={"y".repeat(70_000)}",
+      "d=tea",
+      "e=tea",
+    ]
+    _ = upload("art", ["d=tea"])
+    _ = upload("art", files.reversed())
+    _ = publish(["art"])
+    id = layer_id(files)
+    expect layers_of("art") == [id] and download(id) == files
+
+    listed = technician().get("/layers/{id}")
+    expect listed.int_at("bytes") == technician().get("/layers/{id}/tar").bytes().size
+    expect listed.json_at("files.3") == `{"path":"d","sha256":"` + hash_of("tea") + `","size":3}`
+    expect technician().get("/layers/{hash_of("tea")}/tar").status() == 404
+    expect anonymous().get("/layers/{id}/tar").status() == 401
+  })
+}
+
+test "a damaged content is never sent as good, and uploading it again mends it" {
+  with_server(() => {
+    _ = upload("art", ["a=tea"])
+    _ = publish(["art"])
+    id = layer_id(["a=tea"])
+    path = "data/contents/{hash_of("tea")}"
+    if each(true, false) { scenarios.write_file(path, "sea") } else { scenarios.remove_file(path) }
+    expect technician().get("/layers/{id}/tar").status() == 500
+
+    _ = put_content(staff(), "tea")
+    expect download(id) == ["a=tea"]
+  })
+}

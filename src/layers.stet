@@ -1,0 +1,45 @@
+// The routes that list and download a layer.
+import error
+import json { Json }
+import server/http { Request, SignedIn }
+import server/verbs { Verbs }
+import ./archive
+import ./contents
+import ./digest { Digest }
+import ./file_sets { File }
+import ./state { database, State }
+
+pub fn add_routes(edit router: http.Router<Text>) {
+  router.with(http.Options { memory: 1 << 30, cpu: 10s }, group => {
+    group.read("GET /layers/:id", show)
+    group.stream("GET /layers/:id/tar", download)
+  })
+}
+
+// `files` is in the order of their paths.
+data LayerView is Json { id: Digest, bytes: Size, files: List<File> }
+
+fn view(state: State, id: Digest) -> LayerView {
+  layer = error.found(state.layers.get(id))
+  var files = layer.files.map(file => state.file(file))
+  files.sort_by(file => file.path[..])
+  LayerView { id, bytes: layer.bytes, files }
+}
+
+fn show(_: SignedIn<Text>, request: Request, id: Digest) -> LayerView {
+  database.read(request, state => view(state, id))
+}
+
+fn download(_: SignedIn<Text>, edit out: http.Stream, id: Digest, request: Request) {
+  layer = database.read(request, state => view(state, id))
+  out.send_with(http.download("{id}.tar", []), to => {
+    to.set_length(layer.bytes)
+    for file in layer.files {
+      to.add(archive.header(file))
+      contents.read(file.sha256, chunk => to.add(chunk))
+      to.add(archive.padding(file.size))
+    }
+
+    to.add(archive.end_marker)
+  })
+}
