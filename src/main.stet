@@ -12,6 +12,7 @@ import ./layers
 import ./publications
 import ./setups
 import ./state { database }
+import ./visits
 
 const technician_role = 0
 const staff_role = 1
@@ -41,6 +42,7 @@ fn add_routes(edit router: http.Router<Text>) {
   setups.add_routes(edit router)
   publications.add_routes(edit router)
   layers.add_routes(edit router)
+  visits.add_routes(edit router)
   router.health("/healthz", () => true)
 }
 

@@ -200,3 +200,45 @@ test "a damaged content is never sent as good, and uploading it again mends it" 
     expect download(id) == ["a=tea"]
   })
 }
+
+fn visit(names: [Text], held: [Text]) -> Reply {
+  technician().post("/visits", json.object().put("setups", names).put("held", held).finish())
+}
+
+fn fetched_ids(reply: Reply) -> List<Text> {
+  List.filled_by(reply.int_at("fetch.size"), i => reply.text_at("fetch.{i}.id")).sorted()
+}
+
+test "a visit lists each layer that's needed and not held, once" {
+  with_server(() => {
+    apps = [("art", "paint"), ("math", "graphs"), ("music", "piano")]
+    for (name, app) in apps { _ = upload(name, ["os=kernel", "app={app}"]) }
+    _ = publish(["art", "math", "music"])
+    (os, paint) = (layer_id(["os=kernel"]), layer_id(["app=paint"]))
+    (graphs, piano) = (layer_id(["app=graphs"]), layer_id(["app=piano"]))
+
+    empty_handed = visit(["art", "math", "art"], [])
+    expect fetched_ids(empty_handed) == [os, paint, graphs].sorted()
+    expect empty_handed.int_at("fetch_bytes") == 3 * 2048
+    expect empty_handed.json_at("setups.1.layers") == json.encode([os, graphs].sorted())
+
+    unknown = hash_of("some other store's layer")
+    stocked = visit(["art", "math"], [piano, os, unknown, piano])
+    expect fetched_ids(stocked) == [paint, graphs].sorted()
+    expect stocked.json_at("spare") == json.encode([piano, unknown])
+    expect visit(["art"], [paint, os]).int_at("fetch_bytes") == 0
+  })
+}
+
+test "a visit is refused if one of its setups isn't published" {
+  with_server(() => {
+    for name in ["art", "math"] { _ = upload(name, ["os=kernel"]) }
+    _ = publish(["art"])
+    for name in ["math", "music"] {
+      refused = visit(["art", name], [])
+      expect refused.status() == 404 and refused.text_at("field") == name
+    }
+
+    expect anonymous().post("/visits", `{"setups":["art"]}`).status() == 401
+  })
+}
