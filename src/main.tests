@@ -242,3 +242,32 @@ test "a visit is refused if one of its setups isn't published" {
     expect anonymous().post("/visits", `{"setups":["art"]}`).status() == 401
   })
 }
+
+test "an update reuses what it can, and alters no other setup or old layer" {
+  with_server(() => {
+    _ = upload("art", ["os=kernel", "app=paint"])
+    _ = upload("math", ["os=kernel", "app=graphs"])
+    _ = publish(["art", "math"])
+    (art_before, math_before) = (layers_of("art"), layers_of("math"))
+
+    _ = upload("art", ["os=kernel", "app=clay"])
+    expect layers_of("art") == art_before
+    expect publish(["art"]).int_at("new_bytes") == 2048
+    expect fetched_ids(visit(["art"], art_before)) == [layer_id(["app=clay"])]
+    expect layers_of("math") == math_before
+    expect download(layer_id(["app=paint"])) == ["app=paint"]
+    expect publish(["art", "math"]).int_at("new_bytes") == 0
+  })
+}
+
+test "setups that are published one at a time come to share a layer" {
+  with_server(() => {
+    for name in ["art", "math", "music"] {
+      _ = upload(name, ["app={name}", "os=kernel"])
+      _ = publish([name])
+    }
+
+    expect layers_of("art") == [layer_id(["app=art", "os=kernel"])]
+    expect ["math", "music"].all(name => layers_of(name).has(layer_id(["os=kernel"])))
+  })
+}

@@ -16,7 +16,7 @@ type PieceId = Size
 
 // A piece names its parts, so that a step needn't copy any files.
 type Parts = group(Size) | pair(PieceId, PieceId)
-data Piece { parts: Parts, bytes: Size, setups: BitSet }
+data Piece { parts: Parts, bytes: Size, setups: BitSet, is_published: Bool = false }
 
 // `by_size` also has pieces that the setup has left, which are dropped when they come up.
 data Stack { layer_count: Size = 0, by_size: Heap<(Size, PieceId)> = Heap() }
@@ -28,7 +28,8 @@ pub fn merge_to_limit(groups: [Group], setup_count: Size, limit: LayerLimit) -> 
   stacks = List.filled_by(setup_count, _ => Stack {})
   var merger = Merger { limit, pieces: [], stacks, over_limit: BitSet.new() }
   for position, group in groups {
-    merger.add(Piece { parts: :group(position), bytes: group.bytes, setups: group.setups })
+    Group { bytes, setups, is_published, .. } = group
+    merger.add(Piece { parts: :group(position), bytes, setups, is_published })
   }
 
   while merger.tallest_over_limit() is some(setup) {
@@ -37,7 +38,8 @@ pub fn merge_to_limit(groups: [Group], setup_count: Size, limit: LayerLimit) -> 
   }
 
   merger.pieces.filter(piece => not piece.setups.is_empty()).map(piece => {
-    Group { files: merger.files_of(piece, groups), bytes: piece.bytes, setups: piece.setups }
+    Piece { bytes, setups, is_published, .. } = piece
+    Group { files: merger.files_of(piece, groups), bytes, setups, is_published }
   })
 }
 
@@ -82,10 +84,16 @@ fn Merger.cheapest_pair(self, candidates: [PieceId]) -> (PieceId, PieceId) {
     in_need.retain_all(@over_limit)
     for j in i + 1..candidates.size {
       second = @pieces[candidates[j]]
-      moved = first.setups.count_shared(second.setups)
+      helped = in_need.count_shared(second.setups)
+      moved = if moves_all(first, second) {
+        first.setups.count_shared(second.setups)
+      } else {
+        helped
+      }
+
       duplicated =
         first.bytes_left(user_counts[i] - moved) + second.bytes_left(user_counts[j] - moved)
-      cost = duplicated.ceil_div(in_need.count_shared(second.setups))
+      cost = duplicated.ceil_div(helped)
       choice = (cost, first.bytes + second.bytes, first_id, candidates[j])
       if best is not some(cheapest) or choice < cheapest { best = choice }
     }
@@ -97,12 +105,19 @@ fn Merger.cheapest_pair(self, candidates: [PieceId]) -> (PieceId, PieceId) {
 
 // How many of a piece's bytes still exist apart from a combination, if this many setups stay.
 fn Piece.bytes_left(self, staying: Int) -> Int {
-  if staying > 0 { @bytes } else { 0 }
+  if staying > 0 or @is_published { @bytes } else { 0 }
+}
+
+// Whether setups that are within the limit move to a combination too. That adds no bytes, and may
+// leave one of the pair unused. But they keep a published layer, which technicians may hold.
+fn moves_all(first: Piece, second: Piece) -> Bool {
+  not first.is_published and not second.is_published
 }
 
 fn Merger.combine(edit self, first: PieceId, second: PieceId) {
   var moving = copy @pieces[first].setups
   moving.retain_all(@pieces[second].setups)
+  if not moves_all(@pieces[first], @pieces[second]) { moving.retain_all(@over_limit) }
   for id in [first, second] { @pieces[id].setups.remove_all(moving) }
   for setup in moving.iter() { @set_layer_count(setup, @stacks[setup].layer_count - 2) }
   bytes = @pieces[first].bytes + @pieces[second].bytes

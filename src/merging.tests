@@ -1,6 +1,18 @@
+import ./state { Layer }
+
 // In these tests a file's number is also its size.
-fn layers_for(setups: [List<FileId>], limit: LayerLimit) -> List<List<List<FileId>>> {
-  merged = merge_to_limit(grouping.group_files(setups, file => file), setups.size, limit)
+fn merge(setups: [List<FileId>], limit: LayerLimit, published: [List<FileId>]) -> List<Group> {
+  layers = published.map(files => Layer { files, bytes: files.sum() })
+  groups = grouping.group_files(setups.map(files => grouping.Setup { files }), layers, file => file)
+  merge_to_limit(groups, setups.size, limit)
+}
+
+fn layers_for(
+  setups: [List<FileId>],
+  limit: LayerLimit,
+  published: [List<FileId>] = [],
+) -> List<List<List<FileId>>> {
+  merged = merge(setups, limit, published)
   List.filled_by(setups.size, setup => {
     merged.filter(group => group.setups.has(setup)).map(group => group.files).sorted()
   })
@@ -13,7 +25,7 @@ test "groups that fit in the limit aren't combined" {
 test "with a limit of one, each setup is one layer, which identical setups share" {
   setups: List<List<FileId>> = [[1, 100], [2, 100], [1, 100]]
   expect layers_for(setups, 1) == [[[1, 100]], [[2, 100]], [[1, 100]]]
-  expect merge_to_limit(grouping.group_files(setups, file => file), 3, 1).size == 2
+  expect merge(setups, 1, []).size == 2
 }
 
 test "the small shared group is duplicated, and the large one stays shared" {
@@ -27,16 +39,29 @@ test "a small base is duplicated to keep large groups shared" {
     == [[[1], [10, 100]], [[2], [10, 100]], [[3], [10, 200]], [[4], [10, 200]]]
 }
 
+test "new files are combined before a published layer is replaced" {
+  expect layers_for([[1, 50, 60]], 2, [[1], [50, 99]]) == [[[1], [50, 60]]]
+}
+
+test "a setup that's within the limit keeps its published layers" {
+  expect layers_for([[1, 2, 100], [1, 2]], 2, [[1], [2], [100]]) == [[[1, 2], [100]], [[1], [2]]]
+}
+
 type SmallLimit = Int where 1 <= it <= 5
 type SmallFile = Int where 0 <= it < 24
 
+fn as_file_set(drawn: [SmallFile]) -> List<FileId> {
+  List.filled_by<FileId>(24, file => file).filter(file => drawn.has(file))
+}
+
 test "each setup gets exactly its files, within the limit" (
   drawn: List<List<SmallFile>>,
+  drawn_layers: List<List<SmallFile>>,
   limit: SmallLimit,
 ) {
-  setups =
-    drawn.map(files => List.filled_by<FileId>(24, file => file).filter(file => files.has(file)))
-  for setup, layers in layers_for(setups, limit) {
+  setups = drawn.map(files => as_file_set(files))
+  published = drawn_layers.map(files => as_file_set(files)).filter(files => not files.is_empty())
+  for setup, layers in layers_for(setups, limit, published) {
     expect layers.size <= limit and layers.all(layer => not layer.is_empty())
     expect layers.flat_map(layer => layer).sorted() == setups[setup]
   }

@@ -10,16 +10,28 @@ import ./state { FileId, Layer, LayerLimit, Plan, Published, SetupName, State }
 
 // Returns layers for the latest uploads of the named setups.
 pub fn plan(state: State, names: [SetupName], limit: LayerLimit) -> Plan {
-  var versions = List<Digest>(), needs = List<List<FileId>>()
+  // Only layers that some setup has now are reused, since technicians may have dropped the others.
+  var in_use = Map<Digest, Size>(), published = List<Layer>()
+  for row in state.published.all() {
+    for id in row.value().layers {
+      if in_use.has(id) { continue }
+      in_use[id] = published.size
+      published.push(state.layer(id))
+    }
+  }
+
+  var versions = List<Digest>(), needs = List<grouping.Setup>()
   for name in names {
     upload = state.uploads.get(name)
       else fail error.with_field(error.not_found("no setup has this name"), name)
+
+    own_layers = (state.published.get(name)?.layers else []).map(id => in_use[id])
     versions.push(upload.version)
-    needs.push(upload.files)
+    needs.push(grouping.Setup { files: upload.files, layers: own_layers })
   }
 
   catalog = Catalog.of(state, needs)
-  groups = grouping.group_files(needs, id => catalog.entry(id).bytes)
+  groups = grouping.group_files(needs, published, id => catalog.entry(id).bytes)
 
   var layers = Map<Digest, Layer>(), stacks = List.filled_by(names.size, _ => List<Digest>())
   for group in merging.merge_to_limit(groups, names.size, limit) {
@@ -41,9 +53,9 @@ pub fn plan(state: State, names: [SetupName], limit: LayerLimit) -> Plan {
 type Catalog { entries: List<Entry>, positions: Map<FileId, Size> }
 data Entry { id: FileId, file: File, bytes: Size }
 
-fn Catalog.of(state: State, needs: [List<FileId>]) -> Catalog {
+fn Catalog.of(state: State, needs: [grouping.Setup]) -> Catalog {
   var ids = Set<FileId>()
-  for files in needs { ids.extend(files) }
+  for setup in needs { ids.extend(setup.files) }
 
   var entries = ids.map(id => {
     file = state.file(id)

@@ -70,6 +70,10 @@ pub fn State.file(self, id: FileId) -> File {
   @files.get(id) else panic("a file that has a number is never removed")
 }
 
+pub fn State.layer(self, id: Digest) -> Layer {
+  @layers.get(id) else panic("a published layer is never removed")
+}
+
 // New downloads for some setups. `layers` has each layer that they use, new or not.
 pub data Plan { limit: LayerLimit, layers: Map<Digest, Layer>, setups: Map<SetupName, Published> }
 

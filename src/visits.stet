@@ -29,11 +29,7 @@ fn show(_: SignedIn<Text>, request: Request, visit: Visit) -> FetchList {
 fn fetch_list(state: State, visit: Visit) -> FetchList {
   setups = visit.setups.map(name => needed_setup(state, name))
   needed = setups.flat_map(setup => setup.layers)
-  fetch = difference(needed, visit.held).map(id => {
-    bytes = state.layers.read(id, layer => layer.bytes) else panic("a layer is never removed")
-    Download { id, bytes }
-  })
-
+  fetch = difference(needed, visit.held).map(id => Download { id, bytes: state.layer(id).bytes })
   fetch_bytes = fetch.sum(download => download.bytes)
   FetchList { setups, fetch, fetch_bytes, spare: difference(visit.held, needed) }
 }
