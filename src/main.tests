@@ -271,3 +271,44 @@ test "setups that are published one at a time come to share a layer" {
     expect ["math", "music"].all(name => layers_of(name).has(layer_id(["os=kernel"])))
   })
 }
+
+fn publish_with_limit(names: [Text], limit: Int) -> Reply {
+  body = json.object().put("setups", names).put("layer_limit", limit).finish()
+  staff().post("/publications", body)
+}
+
+fn layer_limit() -> Int { technician().get("/setups").int_at("layer_limit") }
+
+fn upload_art_and_math() {
+  for name in ["art", "math"] { _ = upload(name, ["app={name}", "os=kernel"]) }
+}
+
+test "the limit is lowered only along with every setup that's over it" {
+  with_server(() => {
+    upload_art_and_math()
+    _ = publish(["art", "math"])
+    refused = publish_with_limit(["art"], 1)
+    expect refused.status() == 409 and refused.text_at("error") == "over_limit"
+    expect refused.text_at("field") == "math"
+    expect publish_with_limit([], 0).status() == 400
+    expect layer_limit() == 8 and layers_of("art").size == 2
+
+    expect publish_with_limit([], 2).status() == 200 and layer_limit() == 2
+    expect publish_with_limit(["art", "math"], 1).status() == 200
+    kill()
+    start([])
+    expect layer_limit() == 1 and layers_of("art") == [layer_id(["app=art", "os=kernel"])]
+  })
+}
+
+test "regrouping finds sharing that the setups' old layers hide" {
+  with_server(() => {
+    upload_art_and_math()
+    _ = publish_with_limit(["art", "math"], 1)
+    expect publish_with_limit(["art", "math"], 2).int_at("new_bytes") == 0
+
+    regrouped = staff().post("/publications", `{"setups":["art","math"],"regroup":true}`)
+    expect regrouped.int_at("layer_count") == 3
+    expect ["art", "math"].all(name => layers_of(name).has(layer_id(["os=kernel"])))
+  })
+}

@@ -8,12 +8,16 @@ import ./grouping
 import ./merging
 import ./state { FileId, Layer, LayerLimit, Plan, Published, SetupName, State }
 
-// Returns layers for the latest uploads of the named setups.
-pub fn plan(state: State, names: [SetupName], limit: LayerLimit) -> Plan {
+// Returns layers for the latest uploads of the named setups. With `regroup`, it ignores the layers
+// that they have now.
+pub fn plan(state: State, names: [SetupName], limit: LayerLimit, regroup: Bool) -> Plan {
+  var current = Map.of(state.published.all().to_list(), ((name, setup)) => (name, setup.layers))
+  if regroup { current.retain((name, _) => not names.has(name)) }
+
   // Only layers that some setup has now are reused, since technicians may have dropped the others.
   var in_use = Map<Digest, Size>(), published = List<Layer>()
-  for row in state.published.all() {
-    for id in row.value().layers {
+  for _, ids in current {
+    for id in ids {
       if in_use.has(id) { continue }
       in_use[id] = published.size
       published.push(state.layer(id))
@@ -25,7 +29,7 @@ pub fn plan(state: State, names: [SetupName], limit: LayerLimit) -> Plan {
     upload = state.uploads.get(name)
       else fail error.with_field(error.not_found("no setup has this name"), name)
 
-    own_layers = (state.published.get(name)?.layers else []).map(id => in_use[id])
+    own_layers = (current.get(name) else []).map(id => in_use[id])
     versions.push(upload.version)
     needs.push(grouping.Setup { files: upload.files, layers: own_layers })
   }

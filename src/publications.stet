@@ -4,14 +4,20 @@ import json { Json }
 import server/http { Request, Response, Staff }
 import server/verbs { Verbs }
 import ./planning
-import ./state { database, Plan, SetupName, SetupNames, State }
+import ./state { database, LayerLimit, Plan, SetupName, SetupNames, State }
 
 pub fn add_routes(edit router: http.Router<Text>) {
   slow = http.Options { memory: 4 << 30, cpu: 60s, time_limit: 10m }
   router.with(slow, group => group.write("POST /publications", publish))
 }
 
-data Publication is Json { setups: SetupNames }
+// A `layer_limit` becomes the whole store's. It's changed here, so that setups can be brought under
+// a lower one at the same moment.
+data Publication is Json {
+  setups: SetupNames,
+  layer_limit: LayerLimit? = none,
+  regroup: Bool = false,
+}
 
 // What the named setups' layers add up to: all of them, the ones that weren't published before, and
 // with each counted once for every setup that has it.
@@ -37,21 +43,42 @@ fn summarize(state: State, plan: Plan) -> Summary {
   summary
 }
 
-// Planning is slow, so it's done before the change, which has to check that the plan still applies.
+// Fails unless the plan suits the state as it is now, which may have changed during planning.
+fn check_still_applies(state: State, plan: Plan, sets_limit: Bool) {
+  if not sets_limit and plan.limit != state.layer_limit {
+    fail error.conflict(
+      "The layer limit was changed meanwhile, so publish again.",
+      code: "limit_changed",
+    )
+  }
+
+  for name, setup in plan.setups {
+    if state.uploads.read(name, upload => upload.version) != setup.version {
+      reason = error.conflict("was changed meanwhile, so publish it again", code: "setup_changed")
+      fail error.with_field(reason, name)
+    }
+  }
+
+  for (name, setup) in state.published.all().to_list() {
+    if setup.layers.size > plan.limit and not plan.setups.has(name) {
+      reason = error.conflict("is over the new limit, so publish it too", code: "over_limit")
+      fail error.with_field(reason, name)
+    }
+  }
+}
+
+// Planning is slow, so it's done before the change, which other writers have to wait for.
 fn publish(caller: Staff<Text>, request: Request, publication: Publication) -> Response {
   // The order and any repeats of the names make no difference to the layers.
   var names = publication.setups.sorted()
   names.dedup()
-  plan = database.read(request, state => planning.plan(state, names, state.layer_limit))
+  plan = database.read(request, state => {
+    limit = publication.layer_limit else state.layer_limit
+    planning.plan(state, names, limit, publication.regroup)
+  })
 
   database.write(request, caller, (state, _) => {
-    for name, setup in plan.setups {
-      if state.uploads.read(name, upload => upload.version) != setup.version {
-        reason = error.conflict("was changed meanwhile, so publish it again", code: "setup_changed")
-        fail error.with_field(reason, name)
-      }
-    }
-
+    check_still_applies(state, plan, sets_limit: publication.layer_limit is not none)
     summary = summarize(state, plan)
     state.publish(plan)
     http.json_of(200, summary)

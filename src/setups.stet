@@ -47,14 +47,14 @@ fn show(_: SignedIn<Text>, request: Request, name: SetupName) -> SetupView {
 type PageSize = Int where 1 <= it <= 200
 data Wanted is http.Query { from: Text = "", limit: PageSize = 50 }
 
-data SetupPage { setups: List<SetupView>, next: Text? }
+data SetupPage { layer_limit: Int, setups: List<SetupView>, next: Text? }
 SetupPage is Json { writes_null = true }
 
 fn list(_: SignedIn<Text>, request: Request, wanted: Wanted) -> SetupPage {
   database.read(request, state => {
     page = state.uploads.all()
       .page(wanted.from, wanted.limit, (name, row) => some(view(state, name, row)))
-    SetupPage { setups: page.items, next: page.next }
+    SetupPage { layer_limit: state.layer_limit, setups: page.items, next: page.next }
   })
 }
 

@@ -40,7 +40,7 @@ pub data Layer { files: List<FileId>, bytes: Size }
 // What technicians download for a setup, and the version of the upload that it was made from.
 pub data Published { version: Digest, layers: List<Digest> }
 
-pub type LayerLimit = Int where 1 <= it <= 1_000
+pub type LayerLimit = Int where 1 <= it <= 100
 
 pub type State {
   pub contents: store.Table<Digest, Content> = store.Table(),
