@@ -312,3 +312,15 @@ test "regrouping finds sharing that the setups' old layers hide" {
     expect ["art", "math"].all(name => layers_of(name).has(layer_id(["os=kernel"])))
   })
 }
+
+test "a removed setup's layers can still be downloaded" {
+  with_server(() => {
+    upload_art_and_math()
+    _ = publish(["art", "math"])
+    expect technician().delete("/setups/art").status() == 403
+    expect staff().delete("/setups/art").status() == 204
+    expect staff().delete("/setups/art").status() == 404
+    expect technician().get("/setups/art").status() == 404 and visit(["art"], []).status() == 404
+    expect download(layer_id(["app=art"])) == ["app=art"] and layers_of("math").size == 2
+  })
+}

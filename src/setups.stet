@@ -1,4 +1,4 @@
-// The routes that upload and show setups.
+// The routes that upload, show and remove setups.
 import error
 import json { Json }
 import server/http { Request, Response, SignedIn, Staff }
@@ -15,6 +15,7 @@ const files_per_change = 5_000
 pub fn add_routes(edit router: http.Router<Text>) {
   router.read("GET /setups", list)
   router.read("GET /setups/:name", show)
+  router.write("DELETE /setups/:name", remove)
 
   large = http.Options { max_body: 64 << 20, memory: 1 << 30, cpu: 10s, time_limit: 10m }
   router.with(large, group => group.write("PUT /setups/:name", upload))
@@ -107,5 +108,15 @@ fn upload(caller: Staff<Text>, request: Request, name: SetupName, manifest: Mani
   database.write(request, caller, (state, _) => {
     state.uploads.put(name, new_upload)
     http.json_of(200, view(state, name, new_upload))
+  })
+}
+
+// The setup's layers stay, since other setups or a technician's list may name them.
+fn remove(caller: Staff<Text>, request: Request, name: SetupName) -> Response {
+  database.write(request, caller, (state, _) => {
+    if not state.uploads.has(name) { fail error.not_found() }
+    state.uploads.remove(name)
+    state.published.remove(name)
+    http.empty(204)
   })
 }
