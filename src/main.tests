@@ -2,7 +2,8 @@
 import codec
 import json
 import sha256
-import server/scenarios { Reply, TestClient, anonymous, as_user, kill, start }
+import tasks
+import server/scenarios { Reply, TestClient, anonymous, as_user, kill, power_loss, start }
 
 with scenarios
 
@@ -322,5 +323,204 @@ test "a removed setup's layers can still be downloaded" {
     expect staff().delete("/setups/art").status() == 404
     expect technician().get("/setups/art").status() == 404 and visit(["art"], []).status() == 404
     expect download(layer_id(["app=art"])) == ["app=art"] and layers_of("math").size == 2
+  })
+}
+
+// What a technician ends up with after fetching and unpacking a setup.
+fn install(name: Str) -> List<Text> {
+  fetched_ids(visit([name], [])).flat_map(id => download(id)).sorted()
+}
+
+type Subject = art | math | music
+type SmallLimit = Int where 1 <= it <= 3
+
+// Each pair of bits says whether one of four paths is left out, or which content it has.
+fn files_from(bits: u8) -> List<Text> {
+  var files = List<Text>()
+  for path in 0..4 {
+    choice = (bits >> (2 * path)) & 3
+    if choice != 3 {
+      files.push("f{path}={if choice == 2 { "x".repeat(600) } else { "same" }}")
+    }
+  }
+
+  files
+}
+
+type Action =
+  | upload(Subject, u8)
+  | publish(subjects: Set<Subject>, limit: SmallLimit?, regroup: Bool)
+  | remove(Subject)
+  | power_cut
+
+type Actions = List<Action> where it.size <= 8
+
+// What the rules in NOTES.md promise, with no notion of how layers are chosen.
+type Model {
+  uploaded: Map<Subject, List<Text>> = Map(),
+  published: Map<Subject, List<Text>> = Map(),
+  layers: Map<Subject, List<Text>> = Map(),
+  archives: Map<Text, List<u8>> = Map(),
+  limit: Int = 8,
+}
+
+data SentPublication is json.Json { setups: List<Text>, layer_limit: Int?, regroup: Bool }
+
+fn Model.take_step(edit self, action: Action) {
+  match action {
+    :upload(subject, bits) => {
+      _ = upload(subject.name, files_from(bits))
+      @uploaded[subject] = files_from(bits)
+    }
+    :publish(subjects, limit, regroup) => @publish_on_both(subjects, limit, regroup)
+    :remove(subject) => {
+      status = staff().delete("/setups/{subject.name}").status()
+      expect status == if @uploaded.has(subject) { 204 } else { 404 }
+      _ = @uploaded.swap_remove(subject)
+      _ = @published.swap_remove(subject)
+      _ = @layers.swap_remove(subject)
+    }
+    :power_cut => {
+      power_loss()
+      start([])
+    }
+  }
+}
+
+fn Model.publish_on_both(edit self, subjects: Set<Subject>, new_limit: SmallLimit?, regroup: Bool) {
+  sent = SentPublication {
+    setups: subjects.map(subject => subject.name),
+    layer_limit: new_limit,
+    regroup,
+  }
+
+  status = staff().post("/publications", json.encode(sent)).status()
+  limit: Int = new_limit else @limit
+  if subjects.any(subject => not @uploaded.has(subject)) {
+    expect status == 404
+  } else if @layers.any((subject, ids) => ids.size > limit and not subjects.has(subject)) {
+    expect status == 409
+  } else {
+    expect status == 200
+    @limit = limit
+    for subject in subjects {
+      is_unchanged = @published.get(subject) == @uploaded[subject]
+      if is_unchanged and not regroup and @layers[subject].size <= limit { continue }
+      @published[subject] = @uploaded[subject]
+      @layers[subject] = layers_of(subject.name)
+    }
+  }
+}
+
+fn Model.compare(edit self) {
+  for subject, ids in @layers {
+    expect layers_of(subject.name) == ids and ids.size <= @limit
+    expect install(subject.name) == @published[subject]
+    for id in ids { _ = @archives.get_or_insert_by(id, () => archive_of(id)) }
+  }
+
+  for subject in Subject.all {
+    if not @layers.has(subject) { expect visit([subject.name], []).status() == 404 }
+  }
+}
+
+fn archive_of(id: Str) -> List<u8> { technician().get("/layers/{id}/tar").bytes() }
+
+test "the server keeps its promises through any history" (first: [u8; 3], actions: Actions) {
+  set_time_limit(120s)
+  with_server(() => {
+    var model = Model {}
+    for subject in Subject.all { model.take_step(:upload(subject, first[Int(subject)])) }
+    model.take_step(:publish(Set.of(Subject.all), 3, false))
+    model.compare()
+    for action in actions {
+      model.take_step(action)
+      model.compare()
+    }
+
+    for id, tar in model.archives { expect archive_of(id) == tar }
+  })
+}
+
+test "a publication that races an upload publishes one whole version, or is refused" {
+  with_server(() => {
+    (first, second): (List<Text>, List<Text>) = (["a=1", "b=1"], ["a=2", "c=2"])
+    second_version = upload("art", second)
+    first_version = upload("art", first)
+    replies = simulate(only: [], () => tasks.map_index(2, i => {
+      if i == 0 { put_setup(staff(), "art", second) } else { publish(["art"]) }
+    }))
+
+    expect replies[0].text_at("uploaded_version") == second_version
+    if replies[1].status() == 200 {
+      version = technician().get("/setups/art").text_at("published_version")
+      expect install("art") == if version == first_version { first } else { second }
+    } else {
+      expect replies[1].text_at("error") == "setup_changed" and visit(["art"], []).status() == 404
+    }
+  })
+}
+
+test "a publication that races a lower limit never leaves a setup over it" {
+  with_server(() => {
+    upload_art_and_math()
+    replies = simulate(only: [], () => tasks.map_index(2, i => {
+      if i == 0 { publish_with_limit([], 1) } else { publish(["art", "math"]) }
+    }))
+
+    (lowered, published) = (replies[0], replies[1])
+    if lowered.status() != 200 {
+      expect lowered.text_at("error") == "over_limit" and published.status() == 200
+      expect layer_limit() == 8
+    } else {
+      expect layer_limit() == 1
+      expect if published.status() == 200 {
+        layers_of("art").size == 1
+      } else {
+        published.text_at("error") == "limit_changed"
+      }
+    }
+  })
+}
+
+test "staff who upload and publish the same files at once each get their own setup" {
+  with_server(() => {
+    statuses = simulate(only: [], () => tasks.map(Subject.all, subject => {
+      _ = upload(subject.name, ["app={subject.name}", "os=kernel"])
+      publish([subject.name]).status()
+    }))
+
+    expect statuses == [200, 200, 200]
+    for subject in Subject.all {
+      expect install(subject.name) == ["app={subject.name}", "os=kernel"]
+    }
+  })
+}
+
+test "whatever fails, a content that a setup was allowed to use can be downloaded" {
+  with_server(() => {
+    stored = simulate(() => put_content(staff(), "tea"))
+    accepted = put_setup(staff(), "art", ["a=tea"])
+    if accepted.status() == 409 {
+      expect stored.end is not :status(204)
+      _ = upload("art", ["a=tea"])
+    }
+
+    expect publish(["art"]).status() == 200
+    power_loss()
+    start([])
+    expect install("art") == ["a=tea"]
+  })
+}
+
+test "whatever fails, a publication is saved for all of its setups or for none" {
+  with_server(() => {
+    upload_art_and_math()
+    reply = simulate(() => publish(["art", "math"]))
+    statuses = [visit(["art"], []).status(), visit(["math"], []).status()]
+    expect statuses == [200, 200] or (statuses == [404, 404] and reply.end is not :status(200))
+
+    expect publish(["art", "math"]).status() == 200
+    expect install("art") == ["app=art", "os=kernel"]
   })
 }

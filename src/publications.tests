@@ -1,0 +1,30 @@
+import ./state { Upload }
+
+// A race between requests seldom lands between planning and saving, so these make that happen.
+
+fn planned_for_art() -> (State, Plan) {
+  var before = State {}
+  before.uploads.insert("art", Upload { version: "a".repeat(64), files: [] })
+  (before, planning.plan(before, ["art"], before.layer_limit, regroup: false))
+}
+
+fn refusal(now: State, plan: Plan, sets_limit: Bool) -> Text? {
+  check_still_applies(now, plan, sets_limit) catch e { return e.client_code() }
+  none
+}
+
+test "a plan doesn't undo a change to the limit, unless it was asked to set one" {
+  var (now, plan) = planned_for_art()
+  expect refusal(now, plan, sets_limit: false) is none
+  now.layer_limit = each(1, 9)
+  expect refusal(now, plan, sets_limit: false) == "limit_changed"
+  expect refusal(now, plan, sets_limit: true) is none
+}
+
+test "a plan is refused if its setup has been uploaded again or removed" {
+  var (now, plan) = planned_for_art()
+  now.uploads.put("art", Upload { version: "b".repeat(64), files: [] })
+  expect refusal(now, plan, sets_limit: false) == "setup_changed"
+  now.uploads.remove("art")
+  expect refusal(now, plan, sets_limit: false) == "setup_changed"
+}
