@@ -1,0 +1,66 @@
+#!/usr/bin/env python3
+"""Uploads a folder as a setup, sending only the contents that the store lacks.
+
+    TOKEN=... scripts/upload.py URL SETUP FOLDER
+"""
+import hashlib
+import json
+import os
+import sys
+import urllib.error
+import urllib.request
+from concurrent.futures import ThreadPoolExecutor
+from pathlib import Path
+
+
+def put(url, body, content_type):
+    """Returns the reply's status and body."""
+    headers = {"Authorization": "Bearer " + os.environ["TOKEN"], "Content-Type": content_type}
+    try:
+        with urllib.request.urlopen(urllib.request.Request(url, body, headers, method="PUT")) as reply:
+            return reply.status, reply.read().decode()
+    except urllib.error.HTTPError as refusal:
+        return refusal.code, refusal.read().decode()
+
+
+def files_in(folder):
+    for path in folder.iterdir():
+        if path.is_symlink() or not (path.is_dir() or path.is_file()):
+            sys.exit(f"{path}: a setup can only have plain files")
+        yield from files_in(path) if path.is_dir() else [path]
+
+
+def hash_of(path):
+    digest = hashlib.sha256()
+    with path.open("rb") as file:
+        while chunk := file.read(1 << 20):
+            digest.update(chunk)
+    return digest.hexdigest()
+
+
+def main(url, setup, folder):
+    hashes = {path: hash_of(path) for path in files_in(Path(folder))}
+    paths = {sha256: path for path, sha256 in hashes.items()}
+    files = [{"path": path.relative_to(folder).as_posix(), "sha256": hashes[path]} for path in hashes]
+    manifest = json.dumps({"files": files}).encode()
+
+    def send_content(sha256):
+        with paths[sha256].open("rb") as file:
+            status, reply = put(f"{url}/contents/{sha256}", file, "application/octet-stream")
+        if status != 204:
+            sys.exit(f"{paths[sha256]}: {status} {reply}")
+
+    status, reply = put(f"{url}/setups/{setup}", manifest, "application/json")
+    if status == 409 and "missing" in json.loads(reply):
+        with ThreadPoolExecutor(8) as pool:
+            list(pool.map(send_content, json.loads(reply)["missing"]))
+        status, reply = put(f"{url}/setups/{setup}", manifest, "application/json")
+    if status != 200:
+        sys.exit(f"{status} {reply}")
+    print(reply)
+
+
+if __name__ == "__main__":
+    if len(sys.argv) != 4 or "TOKEN" not in os.environ:
+        sys.exit(__doc__)
+    main(*sys.argv[1:])

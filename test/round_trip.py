@@ -1,0 +1,50 @@
+#!/usr/bin/env python3
+"""Uploads real folders, and checks that the system's tar unpacks their layers to the same files."""
+import os
+import random
+import subprocess
+import sys
+from pathlib import Path
+
+sys.dont_write_bytecode = True
+from support.server import STAFF, Server
+
+UPLOAD = Path(__file__).resolve().parent.parent / "scripts" / "upload.py"
+
+BASE = {
+    "os/kernel": random.Random(1).randbytes(20_000_000),
+    "os/empty": b"",
+    "os/one block": b"x" * 512,
+    "Música/año 1 = ✓.txt": b"do re mi",
+    "a" * 100: b"the longest plain path",
+    "b" * 101: b"the shortest extended path",
+    "/".join(["é" * 60] * 20): b"a long path, cut inside a character",
+}
+SETUPS = {
+    "art": BASE | {"apps/main": b"paint"},
+    "math": BASE | {"apps/main": b"graphs", "apps/copy": b"graphs"},
+    "kiosk": {"apps": b"a file, where the others have a folder"},
+    "blank": {},
+}
+
+with Server() as server:
+    for name, files in SETUPS.items():
+        Path(name).mkdir()
+        for path, content in files.items():
+            Path(name, path).parent.mkdir(parents=True, exist_ok=True)
+            Path(name, path).write_bytes(content)
+        command = [sys.executable, UPLOAD, os.environ["URL"], name, name]
+        subprocess.run(command, env=os.environ | {"TOKEN": STAFF}, check=True)
+    server.publish(SETUPS)
+
+with Server() as server:
+    visit = server.visit(SETUPS)
+    archives = {layer["id"]: server.download(layer["id"]).read() for layer in visit["fetch"]}
+    assert sum(map(len, archives.values())) == visit["fetch_bytes"] < 20_100_000
+
+for setup in visit["setups"]:
+    laptop = Path("laptops", setup["name"])
+    laptop.mkdir(parents=True)
+    for layer in setup["layers"]:
+        subprocess.run(["tar", "-xkf", "-", "-C", laptop], input=archives[layer], check=True)
+    subprocess.run(["diff", "-r", setup["name"], laptop], check=True)

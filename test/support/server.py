@@ -1,0 +1,67 @@
+"""Runs the built program, which PROGRAM names, on PORT and in the current folder."""
+import hashlib
+import http.client
+import json
+import os
+import subprocess
+import time
+
+STAFF = "staff-token-for-tests"
+TECHNICIAN = "technician-token-for-tests"
+
+
+class Server:
+    def __enter__(self):
+        tokens = {"STAFF_TOKENS": f"ann:{STAFF}", "TECHNICIAN_TOKENS": f"bo:{TECHNICIAN}"}
+        with open("server.log", "a") as log:
+            self.process = subprocess.Popen(
+                [os.environ["PROGRAM"]], env=os.environ | tokens, stdout=subprocess.PIPE, stderr=log
+            )
+        assert self.process.stdout.readline(), open("server.log").read()
+        return self
+
+    def __exit__(self, failure, *_):
+        # A kill, so that whatever a later start finds was really saved.
+        self.process.kill()
+        self.process.wait()
+        if failure:
+            print(open("server.log").read()[-2000:])
+
+    def open(self, method, path, body=None, token=STAFF, status=200):
+        connection = http.client.HTTPConnection("127.0.0.1", int(os.environ["PORT"]), timeout=600)
+        headers = {"Authorization": f"Bearer {token}"}
+        if isinstance(body, dict):
+            body, headers["Content-Type"] = json.dumps(body), "application/json"
+        connection.request(method, path, body, headers)
+        reply = connection.getresponse()
+        assert reply.status == status, (method, path, reply.status, reply.read(500))
+        return reply
+
+    def put_content(self, content):
+        sha256 = hashlib.sha256(content).hexdigest()
+        self.open("PUT", f"/contents/{sha256}", content, status=204)
+        return sha256
+
+    def put_setup(self, name, files, status=200):
+        manifest = {"files": [{"path": path, "sha256": sha256} for path, sha256 in files]}
+        return json.load(self.open("PUT", f"/setups/{name}", manifest, status=status))
+
+    def publish(self, names, **options):
+        started = time.time()
+        summary = json.load(self.open("POST", "/publications", {"setups": list(names), **options}))
+        print(f"published {len(names)} with {options} in {time.time() - started:.1f} s: {summary}")
+        return summary
+
+    def visit(self, names, held=()):
+        body = {"setups": list(names), "held": list(held)}
+        return json.load(self.open("POST", "/visits", body, TECHNICIAN))
+
+    def layers_of(self, name):
+        return self.visit([name])["setups"][0]["layers"]
+
+    def files_of(self, layer):
+        listed = json.load(self.open("GET", f"/layers/{layer}", token=TECHNICIAN))
+        return [(file["path"], file["sha256"]) for file in listed["files"]]
+
+    def download(self, layer):
+        return self.open("GET", f"/layers/{layer}/tar", token=TECHNICIAN)
