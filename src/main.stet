@@ -56,7 +56,9 @@ fn main() {
 
   // Check the settings first, since opening the data may upgrade it, and that can't be undone.
   http_config.validate(host)
-  with saved_state.Store = database.open() {
+
+  // A publication is one change, and can list 250,000 files for each of 1,000 setups.
+  with saved_state.Store = database.open(saved_state.Options { max_change_bytes: 1 << 30 }) {
     with settings.Given = settings.give(contents.Folder.open(data)) {
       cores.each(config.core_count(port), _ => {
         http.serve(
