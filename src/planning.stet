@@ -11,6 +11,11 @@ import ./state { FileId, Layer, LayerLimit, Plan, Published, SetupName, State }
 // Returns layers for the latest uploads of the named setups. With `regroup`, it ignores the layers
 // that they have now.
 pub fn plan(state: State, names: [SetupName], limit: LayerLimit, regroup: Bool) -> Plan {
+  // It plans for each setup that was named, and for no other.
+  claim if succeeds {
+    every name: SetupName { result.setups.has(name) == names.has(name) }
+  }
+
   var current = Map.of(state.published.all().to_list(), ((name, setup)) => (name, setup.layers))
   if regroup { current.retain((name, _) => not names.has(name)) }
 

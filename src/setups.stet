@@ -99,7 +99,7 @@ fn upload(caller: Staff<Text>, request: Request, name: SetupName, manifest: Mani
 
   var ids = List<FileId>(), listing = Listing.new()
   for batch in files.chunks(files_per_change) {
-    ids.append(database.change(caller, (state, _) => batch.map(file => state.number_file(file))))
+    ids.append(database.change(caller, (state, _) => state.number_files(batch)))
     for file in batch { listing.add(file) }
   }
 

@@ -56,7 +56,7 @@ pub State is store.Tables
 pub const database = saved_state.Database<State>.new()
 
 // Returns the file's number, giving it one if it's new.
-pub fn State.number_file(edit self, file: File) -> FileId {
+fn State.number_file(edit self, file: File) -> FileId {
   if @files.find(it => it.path_and_hash, (file.path, file.sha256)) is some((known, _)) {
     return known
   }
@@ -64,6 +64,16 @@ pub fn State.number_file(edit self, file: File) -> FileId {
   id = @files.size()
   @files.insert(id, file)
   id
+}
+
+pub fn State.number_files(edit self, files: [File]) -> List<FileId> {
+  claim every id: FileId {
+    if (old @files).row(id) is some(known) { @files.row(id) == known }
+  }
+
+  var ids = List<FileId>()
+  for file in files { ids.push(@number_file(file)) }
+  ids
 }
 
 pub fn State.file(self, id: FileId) -> File {
@@ -78,6 +88,16 @@ pub fn State.layer(self, id: Digest) -> Layer {
 pub data Plan { limit: LayerLimit, layers: Map<Digest, Layer>, setups: Map<SetupName, Published> }
 
 pub fn State.publish(edit self, plan: Plan) {
+  // The plan's setups get its layers, and every other setup keeps the ones that it had.
+  claim every name: SetupName {
+    @published.row(name) == (plan.setups.get(name) else (old @published).row(name))
+  }
+
+  // No published layer is replaced.
+  claim every id: Digest {
+    if (old @layers).row(id) is some(layer) { @layers.row(id) == layer }
+  }
+
   for id, layer in plan.layers {
     if not @layers.has(id) { @layers.insert(id, layer) }
   }
@@ -86,8 +106,21 @@ pub fn State.publish(edit self, plan: Plan) {
   @layer_limit = plan.limit
 }
 
+// The files that unpacking these layers writes, with any repeats.
+spec fn State.unpacked(self, ids: [Digest]) -> [FileId] {
+  ids.flat_map(id => @layers.row(id)?.files else [])
+}
+
 // Returns whether these layers, put together, are the setup's latest upload.
 fn State.is_exact(self, name: SetupName, setup: Published) -> Bool {
+  claim if result {
+    every id in setup.layers { @layers.row(id) is not none }
+  }
+
+  claim if result {
+    @uploads.row(name) is some(sent) and is_permutation(@unpacked(setup.layers), sent.files)
+  }
+
   upload = @uploads.get(name) else return false
   var combined = List<FileId>()
   for id in setup.layers {
@@ -105,8 +138,17 @@ pub State is saved_state.Stored {
     // A new table won't compile until it's listed here.
     State { contents, files, uploads: _, layers, published, layer_limit } = after
 
-    tx.guard_rule("a content never changes", contents.all_old_rows(before.contents, _ => false))
-    tx.guard_rule("a file never changes", files.all_old_rows(before.files, _ => false))
+    // A layer's archive is written from these three tables, so no route may edit or remove a row.
+    kept_contents =
+      tx.keeps_rule("a content never changes", contents.all_old_rows(before.contents, _ => false))
+    proved require kept_contents
+
+    kept_files = tx.keeps_rule("a file never changes", files.all_old_rows(before.files, _ => false))
+    proved require kept_files
+
+    kept_layers =
+      tx.keeps_rule("a layer never changes", layers.all_old_rows(before.layers, _ => false))
+    proved require kept_layers
 
     are_stored = files.all_changes(before.files, (_, _, new_file) => {
       file = new_file else return true
@@ -114,7 +156,6 @@ pub State is saved_state.Stored {
     })
 
     tx.guard_rule("a file's content is stored", are_stored)
-    tx.guard_rule("a layer never changes", layers.all_old_rows(before.layers, _ => false))
 
     are_exact = published.all_changes(before.published, (name, _, new_setup) => {
       after.is_exact(name, new_setup else return true)

@@ -26,7 +26,37 @@ fn show(_: SignedIn<Text>, request: Request, visit: Visit) -> FetchList {
   database.read(request, state => fetch_list(state, visit))
 }
 
+spec fn is_needed(state: State, visit: Visit, id: Digest) -> Bool {
+  any name in visit.setups {
+    state.published.row(name) is some(setup) and setup.layers.has(id)
+  }
+}
+
 fn fetch_list(state: State, visit: Visit) -> FetchList {
+  claim succeeds == every name in visit.setups { state.published.row(name) is not none }
+
+  // Nobody arrives at a school without a layer, by not fetching it or by leaving it behind.
+  claim if succeeds {
+    every id: Digest {
+      if is_needed(state, visit, id) {
+        not result.spare.has(id) and (visit.held.has(id) or result.fetch.any(item => item.id == id))
+      }
+    }
+  }
+
+  // Nobody fetches a layer that they don't need or already hold, or fetches one twice.
+  claim if succeeds {
+    every item in result.fetch {
+      is_needed(state, visit, item.id) and not visit.held.has(item.id)
+    }
+  }
+
+  claim if succeeds {
+    every i in 0..result.fetch.size {
+      every j in 0..i { result.fetch[i].id != result.fetch[j].id }
+    }
+  }
+
   setups = visit.setups.map(name => needed_setup(state, name))
   needed = setups.flat_map(setup => setup.layers)
   fetch = difference(needed, visit.held).map(id => Download { id, bytes: state.layer(id).bytes })
@@ -43,8 +73,18 @@ fn needed_setup(state: State, name: SetupName) -> NeededSetup {
 
 // Returns each of `ids` that isn't in `excluded`, once.
 fn difference(ids: [Digest], excluded: [Digest]) -> List<Digest> {
+  claim every id: Digest { result.has(id) == (ids.has(id) and not excluded.has(id)) }
+  claim every i in 0..result.size {
+    every j in 0..i { result[i] != result[j] }
+  }
+
   var seen = Set.of(excluded), found = List<Digest>()
-  for id in ids {
+  for done, id in ids {
+    invariant every other: Digest { seen.has(other) == (excluded.has(other) or found.has(other)) }
+    invariant every other: Digest {
+      found.has(other) == (ids[..done].has(other) and not excluded.has(other))
+    }
+
     if seen.add(id) { found.push(id) }
   }
 
