@@ -38,6 +38,9 @@ fn sign_in(callers: Callers, request: http.SignInRequest) -> auth.SignIn<Text> {
 }
 
 fn add_routes(edit router: http.Router<Text>) {
+  // Only staff can call a route that saves anything.
+  claim before http.Router.adds(_, route, _) { route.entry is :staff or not route.writes }
+
   contents.add_routes(edit router)
   setups.add_routes(edit router)
   publications.add_routes(edit router)

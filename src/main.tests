@@ -524,3 +524,17 @@ test "whatever fails, a publication is saved for all of its setups or for none" 
     expect install("art") == ["app=art", "os=kernel"]
   })
 }
+
+test "nothing can be read without a known token" {
+  with_server(() => {
+    _ = upload("art", ["a=tea"])
+    _ = publish(["art"])
+    id = layer_id(["a=tea"])
+    stranger = anonymous().with_header("authorization", "Bearer [REDACTED]")
+    for client in [anonymous(), stranger] {
+      paths: List<Text> = ["/setups", "/setups/art", "/layers/{id}", "/layers/{id}/tar"]
+      for path in paths { expect client.get(path).status() == 401 }
+      expect client.post("/visits", `{"setups":["art"]}`).status() == 401
+    }
+  })
+}
