@@ -22,3 +22,22 @@
 5. If I fetch what a visit's list says, I have every layer of every setup that I named. It never has
    me fetch a layer twice, one that I hold, or one that I don't need.
 6. Only imaging staff can change anything, and only they and technicians can read anything.
+
+## Other rules
+- A path is relative, has `/` between its names, and is at most 4,096 bytes. It can't have an empty
+  name, `.`, `..`, a backslash, an ASCII control character or a drive such as `C:`.
+- A setup can't list a path twice, or use one for both a file and a folder (400 `path_clash`).
+- A setup's name is up to 100 ASCII letters, digits, `.`, `_` and `-`, and doesn't begin with `.`.
+  Any other name in an address gets 404, as does a hash that isn't in lower case.
+- A setup may have no files, and then has no layers.
+- A setup has at most 250,000 files, in a request of up to 64 MiB, and a file at most 1 TiB. A
+  publication or a visit names at most 1,000 setups, in up to 1 MiB. The layer limit is 1 to 100.
+- Publishing takes a setup's latest upload, even if the setup is only named to lower the limit.
+  Until then, visits get the version that was published last, or 404 if there's none.
+- Publishing a setup whose files haven't changed keeps its layers, unless it's regrouped or is over
+  the limit.
+- If a named setup's files or the limit change while a publication is being worked out, it gets 409
+  `setup_changed` or `limit_changed`, and publishes nothing.
+- A held layer that the store doesn't know is listed as spare.
+- A download that breaks off starts again from the beginning.
+- The server won't start without both lists of tokens, or if a token is in both.
