@@ -57,6 +57,32 @@ fn fetch_list(state: State, visit: Visit) -> FetchList {
     }
   }
 
+  // Each setup that was named comes back in its place, with its own version and list of layers.
+  claim if succeeds {
+    result.setups.size == visit.setups.size and every i, listed in result.setups {
+      listed.name == visit.setups[i]
+        and state.published.row(listed.name) is some(setup)
+        and listed.version == setup.version
+        and listed.layers == setup.layers
+    }
+  }
+
+  // Each size is that layer's, and the total is their sum.
+  claim if succeeds {
+    every item in result.fetch { state.layers.row(item.id)?.bytes == item.bytes }
+  }
+
+  claim if succeeds { result.fetch_bytes == result.fetch.sum(item => item.bytes) }
+
+  // The spare layers are just those that are held and not needed, once each.
+  claim if succeeds {
+    every id: Digest {
+      result.spare.has(id) == (visit.held.has(id) and not is_needed(state, visit, id))
+    }
+  }
+
+  claim if succeeds { result.spare.all_distinct(id => id) }
+
   setups = visit.setups.map(name => needed_setup(state, name))
   needed = setups.flat_map(setup => setup.layers)
   fetch = difference(needed, visit.held).map(id => Download { id, bytes: state.layer(id).bytes })
