@@ -202,6 +202,48 @@ test "a damaged content is never sent as good, and uploading it again mends it" 
   })
 }
 
+type Damage = first_byte | last_byte | shortened | lengthened | lost
+
+fn damage_content(content: Str, damage: Damage) {
+  path = "data/contents/{hash_of(content)}"
+  match damage {
+    :first_byte => scenarios.write_file(path, "!{content[1..]}")
+    :last_byte => scenarios.write_file(path, "{content[..content.size - 1]}!")
+    :shortened => scenarios.write_file(path, content[1..])
+
+    // In a layer's last file, this brings the download to just the length that was promised.
+    :lengthened => scenarios.write_file(path, content + "!".repeat(archive_end_size))
+    :lost => scenarios.remove_file(path)
+  }
+}
+
+const archive_end_size = 1024
+
+test "a download that has begun breaks off if a content is damaged, until it's uploaded again" {
+  with_server(() => {
+    // The status is sent after 64 KB, so it has gone by the time that either of these is checked.
+    contents = ["x".repeat(400 * 512), "y".repeat(400 * 512)]
+    files: List<Text> = ["a={"w".repeat(70_000)}", "b={contents[0]}", "c={contents[1]}"]
+    _ = upload("art", files)
+    _ = publish(["art"])
+    id = layer_id(files)
+    intact = archive_of(id)
+
+    for content in contents {
+      for damage in Damage.all {
+        damage_content(content, damage)
+        broken = technician().get("/layers/{id}/tar")
+        expect broken.end is :truncated and broken.bytes().size < intact.size
+
+        expect put_content(staff(), content).status() == 204
+        expect archive_of(id) == intact
+      }
+    }
+
+    expect download(id) == files
+  })
+}
+
 fn visit(names: [Text], held: [Text]) -> Reply {
   technician().post("/visits", json.object().put("setups", names).put("held", held).finish())
 }

@@ -1,9 +1,14 @@
 #!/usr/bin/env python3
-"""Uploads real folders, and checks that the system's tar unpacks their layers to the same files."""
+"""Uploads real folders, and checks that the system's tar unpacks their layers to the same files.
+
+It then damages a content, and checks that its download breaks off.
+"""
+import hashlib
 import os
 import random
 import subprocess
 import sys
+from http.client import IncompleteRead
 from pathlib import Path
 
 sys.dont_write_bytecode = True
@@ -48,3 +53,17 @@ for setup in visit["setups"]:
     for layer in setup["layers"]:
         subprocess.run(["tar", "-xkf", "-", "-C", laptop], input=archives[layer], check=True)
     subprocess.run(["diff", "-r", setup["name"], laptop], check=True)
+
+# One wrong bit in a large content is only noticed once all of it has been sent.
+kernel = BASE["os/kernel"]
+stored = Path("data", "contents", hashlib.sha256(kernel).hexdigest())
+stored.write_bytes(bytes([kernel[0] ^ 1]) + kernel[1:])
+[layer] = [layer for layer, archive in archives.items() if kernel in archive]
+with Server() as server:
+    try:
+        server.download(layer).read()
+        raise AssertionError("a damaged download seemed complete")
+    except IncompleteRead as broken:
+        assert 0 < len(broken.partial) < len(archives[layer])
+    server.put_content(kernel)
+    assert server.download(layer).read() == archives[layer]
