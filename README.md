@@ -70,6 +70,12 @@ A publication gives new layers to the setups that it names, all at once, and to 
 So publish related setups together. After many updates, or after raising the limit, publish them
 with `"regroup": true`. That ignores their present layers, and technicians download the new ones once.
 
+An update isn't always a small download. Adding files to a setup adds a layer of just those, if the
+limit has room for it. But changing or removing a file replaces every layer that has it, and
+technicians fetch the rest of those layers' files again. In the test district below, changing one
+shared file to a new one of 2 KB costs a technician who held every layer 466 MB at a limit of 8. At
+a limit of 4, where four layers have that file, it costs 2.1 GB.
+
 The limit starts at 8, and a publication's `layer_limit` changes it for the whole store. To lower
 it, name every setup that's over the new limit, or you get 409 `over_limit`.
 
@@ -96,7 +102,8 @@ grade, subject or model, save far less: 16%, when each of 200 lacked its own twe
 
 **Only tested**
 - Reading an upload, refusing bad paths, and writing the archives, which the system's tar unpacks.
-- How much is saved, and that an update is a small download.
+- How much is saved, and two updates to the test district at a limit of 8. Adding three files to one
+  setup is a small download. Changing one shared file has the whole of its layer fetched again.
 - Crashes, power cuts, a full disk, callers who race, and random histories against a plain model.
 - Size, by slow/largest.py: a file of 8 GiB, 1,000 setups in one publication, and 100 setups of
   250,000 files in another. Each publication took under 10 s, and the server about 1 GB of memory.

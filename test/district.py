@@ -65,7 +65,7 @@ with Server() as server:
         assert summary["bytes"] <= share * bytes_by_hand(layout)
         held = check_layers(limit)
 
-    # A small update to one setup is a small download, and leaves the other setups' alone.
+    # Adding a few files to one setup is a small download, and leaves the other setups' alone.
     updated, *others = setups
     before = server.visit(others)
     setups[updated] += package("apps/new", 3)
@@ -73,4 +73,18 @@ with Server() as server:
     server.publish([updated])
     assert server.visit(others) == before
     assert server.visit(setups, held)["fetch_bytes"] < 3_000_000
+    held = check_layers(8)
+
+    # Changing one shared file isn't small. The layer that had it is replaced, and no other is.
+    old_file = system[0]
+    new_file = (old_file[0], server.put_content(rng.randbytes(2_000)))
+    [replaced] = [layer for layer in held if old_file in server.files_of(layer)]
+    for name, files in setups.items():
+        setups[name] = [new_file if file == old_file else file for file in files]
+        server.put_setup(name, setups[name])
+    server.publish(setups)
+    visit = server.visit(setups, held)
+    assert visit["spare"] == [replaced]
+    fetched = [file for layer in visit["fetch"] for file in server.files_of(layer["id"])]
+    assert sorted(fetched) == sorted([new_file] + system[1:])
     check_layers(8)
