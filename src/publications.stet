@@ -44,8 +44,8 @@ fn summarize(state: State, plan: Plan) -> Summary {
 }
 
 // Fails unless the plan suits the state as it is now, which may have changed during planning.
-fn check_still_applies(state: State, plan: Plan, sets_limit: Bool) {
-  if not sets_limit and plan.limit != state.layer_limit {
+fn check_still_applies(state: State, publication: Publication, plan: Plan) {
+  if publication.layer_limit is none and plan.limit != state.layer_limit {
     fail error.conflict(
       "The layer limit was changed meanwhile, so publish again.",
       code: "limit_changed",
@@ -60,7 +60,7 @@ fn check_still_applies(state: State, plan: Plan, sets_limit: Bool) {
   }
 
   for (name, setup) in state.published.all().to_list() {
-    if setup.layers.size > plan.limit and not plan.setups.has(name) {
+    if setup.layers.size > plan.limit and not publication.setups.has(name) {
       reason = error.conflict("is over the new limit, so publish it too", code: "over_limit")
       fail error.with_field(reason, name)
     }
@@ -78,9 +78,20 @@ fn publish(caller: Staff<Text>, request: Request, publication: Publication) -> R
   })
 
   database.write(request, caller, (state, _) => {
-    check_still_applies(state, plan, sets_limit: publication.layer_limit is not none)
+    // The setups that the request names get the plan's layers, and no other is touched.
+    claim if succeeds {
+      every name in publication.setups { state.published.row(name) == plan.setups.get(name) }
+    }
+
+    claim every name: SetupName {
+      publication.setups.has(name) or state.published.row(name) == (old state).published.row(name)
+    }
+
+    claim identical(state.uploads, old state.uploads)
+
+    check_still_applies(state, publication, plan)
     summary = summarize(state, plan)
-    state.publish(plan)
+    state.publish(publication.setups, plan)
     http.json_of(200, summary)
   })
 }

@@ -9,7 +9,12 @@ fn planned_for_art() -> (State, Plan) {
 }
 
 fn refusal(now: State, plan: Plan, sets_limit: Bool) -> Text? {
-  check_still_applies(now, plan, sets_limit) catch e { return e.client_code() }
+  publication = Publication {
+    setups: ["art"],
+    layer_limit: if sets_limit { plan.limit } else { none },
+  }
+
+  check_still_applies(now, publication, plan) catch e { return e.client_code() }
   none
 }
 

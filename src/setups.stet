@@ -106,6 +106,10 @@ fn upload(caller: Staff<Text>, request: Request, name: SetupName, manifest: Mani
   ids.sort()
   new_upload = Upload { version: listing.digest(), files: ids }
   database.write(request, caller, (state, _) => {
+    // An upload changes nobody's downloads, not even its own setup's.
+    claim state.differs_only_in(old state, name)
+    claim identical(state.published, old state.published)
+
     state.uploads.put(name, new_upload)
     http.json_of(200, view(state, name, new_upload))
   })
@@ -114,6 +118,11 @@ fn upload(caller: Staff<Text>, request: Request, name: SetupName, manifest: Mani
 // The setup's layers stay, since other setups or a technician's list may name them.
 fn remove(caller: Staff<Text>, request: Request, name: SetupName) -> Response {
   database.write(request, caller, (state, _) => {
+    claim state.differs_only_in(old state, name)
+    claim if succeeds {
+      state.uploads.row(name) is none and state.published.row(name) is none
+    }
+
     if not state.uploads.has(name) { fail error.not_found() }
     state.uploads.remove(name)
     state.published.remove(name)

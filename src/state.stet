@@ -84,14 +84,27 @@ pub fn State.layer(self, id: Digest) -> Layer {
   @layers.get(id) else panic("a published layer is never removed")
 }
 
+// Every setup but this one has the upload and the downloads that it had before.
+pub spec fn State.differs_only_in(self, before: State, name: SetupName) -> Bool {
+  every other: SetupName {
+    if other != name {
+      @uploads.row(other) == before.uploads.row(other)
+        and @published.row(other) == before.published.row(other)
+    }
+  }
+}
+
 // New downloads for some setups. `layers` has each layer that they use, new or not.
 pub data Plan { limit: LayerLimit, layers: Map<Digest, Layer>, setups: Map<SetupName, Published> }
 
-pub fn State.publish(edit self, plan: Plan) {
-  // The plan's setups get its layers, and every other setup keeps the ones that it had.
+pub fn State.publish(edit self, names: [SetupName], plan: Plan) {
+  // The named setups get the plan's layers, and every other setup keeps the ones that it had.
   claim every name: SetupName {
-    @published.row(name) == (plan.setups.get(name) else (old @published).row(name))
+    @published.row(name)
+      == if names.has(name) { plan.setups.get(name) } else { (old @published).row(name) }
   }
+
+  claim every name in names { plan.setups.has(name) }
 
   // No published layer is replaced.
   claim every id: Digest {
@@ -102,7 +115,10 @@ pub fn State.publish(edit self, plan: Plan) {
     if not @layers.has(id) { @layers.insert(id, layer) }
   }
 
-  for name, setup in plan.setups { @published.put(name, setup) }
+  for name in names {
+    @published.put(name, plan.setups.get(name) else panic("a plan has each setup that's named"))
+  }
+
   @layer_limit = plan.limit
 }
 
@@ -136,7 +152,7 @@ pub State is saved_state.Stored {
   // This runs after every change. If a rule is broken, nothing is saved.
   fn rules(before: State, after: State, edit tx: Tx) {
     // A new table won't compile until it's listed here.
-    State { contents, files, uploads: _, layers, published, layer_limit } = after
+    State { contents, files, uploads, layers, published, layer_limit } = after
 
     // A layer's archive is written from these three tables, so no route may edit or remove a row.
     kept_contents =
@@ -149,6 +165,21 @@ pub State is saved_state.Stored {
     kept_layers =
       tx.keeps_rule("a layer never changes", layers.all_old_rows(before.layers, _ => false))
     proved require kept_layers
+
+    // With its layers fixed, a setup's downloads depend only on its row in `published`.
+    leaves_others = uploads.all_changes(before.uploads, (name, _, _) => {
+      published.all_changes(before.published, (altered, _, _) => altered == name)
+    })
+
+    kept_others = tx.keeps_rule("an upload or a removal alters no other setup", leaves_others)
+    proved require kept_others
+
+    stay_published = published.all_changes(before.published, (name, _, new_setup) => {
+      new_setup is not none or not uploads.has(name)
+    })
+
+    kept_published = tx.keeps_rule("a setup has downloads until it's removed", stay_published)
+    proved require kept_published
 
     are_stored = files.all_changes(before.files, (_, _, new_file) => {
       file = new_file else return true

@@ -61,6 +61,25 @@ test "a layer never changes" {
   expect broken_rule(state => state.layers.remove(layer_id(2))) == rule
 }
 
+test "an upload or a removal alters no other setup" {
+  rule = "an upload or a removal alters no other setup"
+  math = Upload { version: hash, files: [2] }
+  expect broken_rule(state => state.uploads.put("math", math)) is none
+  expect broken_rule(state => {
+    state.uploads.put("math", math)
+    state.published.put("art", with_layers([3]))
+  }) == rule
+}
+
+test "a setup has downloads until it's removed" {
+  rule = "a setup has downloads until it's removed"
+  expect broken_rule(state => state.published.remove("art")) == rule
+  expect broken_rule(state => {
+    state.uploads.remove("art")
+    state.published.remove("art")
+  }) is none
+}
+
 test "a setup's layers are exactly its upload" {
   rule = "a setup's layers are exactly its upload"
   expect broken_rule(state => state.published.put("art", with_layers([3]))) is none
