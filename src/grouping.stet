@@ -8,7 +8,7 @@ import ./state { FileId, Layer }
 pub data Group { files: List<FileId>, bytes: Size, setups: BitSet, is_published: Bool = false }
 
 // A setup's files, and the published layers that it has now.
-pub data Setup { files: List<FileId>, layers: List<Size> = [] }
+pub data Setup { files: [FileId], layers: List<Size> = [] }
 
 // How many times a setup gets a file, if it downloads each of its groups.
 pub spec fn copies(groups: [Group], setup: Size, file: FileId) -> Int {

@@ -1,21 +1,83 @@
-// Works out the layers for some setups. Nothing here is trusted: `State.rules` checks a plan as
-// it's saved.
+// Works out the layers for some setups.
+import bitset { BitSet }
 import error
 import ./archive
 import ./digest { Digest }
 import ./file_sets { File, Listing }
-import ./grouping
+import ./grouping { Group }
 import ./merging
-import ./state { FileId, Layer, LayerLimit, Plan, Published, SetupName, State }
+import ./plans { Plan, PlannedSetup }
+import ./state { FileId, Layer, LayerLimit, SetupName, State, Upload }
 
 // Returns layers for the latest uploads of the named setups. With `regroup`, it ignores the layers
 // that they have now.
 pub fn plan(state: State, names: [SetupName], limit: LayerLimit, regroup: Bool) -> Plan {
+  claim succeeds == every name in names { state.uploads.row(name) is not none }
+  claim if succeeds { result.limit == limit }
+
   // It plans for each setup that was named, and for no other.
   claim if succeeds {
     every name: SetupName { result.setups.has(name) == names.has(name) }
   }
 
+  claim if succeeds {
+    every name, setup in result.setups { state.uploads.row(name) == setup.upload.value }
+  }
+
+  uploads = latest_uploads(state, names)
+  (published, own_layers) = layers_in_use(state, names, regroup)
+  needs = List.filled_by(names.size, i => grouping.Setup {
+    files: uploads[i].files,
+    layers: own_layers[i],
+  })
+
+  catalog = Catalog.of(state, needs)
+  groups = grouping.group_files(needs, published, id => catalog.entry(id).bytes)
+  merged = merging.merge_to_limit(groups, names.size, limit)
+  (layers, stacks) = catalog.layers_for(merged, names.size)
+  prove every i, ids in stacks {
+    ids.size <= limit and plans.add_up_to(layers, ids, uploads[i].files)
+  }
+
+  var setups = Map<SetupName, PlannedSetup>()
+  for i, name in names {
+    invariant every other: SetupName { setups.has(other) == names[..i].has(other) }
+    invariant every other, setup in setups {
+      state.uploads.row(other) == setup.upload.value and setup.is_right(layers, limit)
+    }
+
+    ids = stacks[i].sorted()
+    proof plans.order_is_ignored(layers, stacks[i], ids, uploads[i].files)
+    setups[name] = PlannedSetup { upload: uploads[i], layers: ids }
+  }
+
+  Plan(limit, layers, setups)
+}
+
+fn latest_uploads(state: State, names: [SetupName]) -> List<Frozen<Upload>> {
+  claim succeeds == every name in names { state.uploads.row(name) is not none }
+  claim if succeeds {
+    result.size == names.size
+      and every i, name in names { state.uploads.row(name) == result[i].value }
+  }
+
+  var uploads = List<Frozen<Upload>>()
+  for name in names {
+    upload = state.uploads.get(name)
+      else fail error.with_field(error.not_found("no setup has this name"), name)
+
+    uploads.push(Frozen.of(upload))
+  }
+
+  uploads
+}
+
+// Returns the published layers that may be reused, and which of them each named setup has now.
+fn layers_in_use(
+  state: State,
+  names: [SetupName],
+  regroup: Bool,
+) -> (List<Layer>, List<List<Size>>) {
   var current = Map.of(state.published.all().to_list(), ((name, setup)) => (name, setup.layers))
   if regroup { current.retain((name, _) => not names.has(name)) }
 
@@ -29,32 +91,86 @@ pub fn plan(state: State, names: [SetupName], limit: LayerLimit, regroup: Bool) 
     }
   }
 
-  var versions = List<Digest>(), needs = List<grouping.Setup>()
-  for name in names {
-    upload = state.uploads.get(name)
-      else fail error.with_field(error.not_found("no setup has this name"), name)
+  (published, names.map(name => (current.get(name) else []).map(id => in_use[id])))
+}
 
-    own_layers = (current.get(name) else []).map(id => in_use[id])
-    versions.push(upload.version)
-    needs.push(grouping.Setup { files: upload.files, layers: own_layers })
+// Makes each group a layer. Returns those by their ids, and the ids of each setup's.
+fn Catalog.layers_for(
+  self,
+  groups: [Group],
+  setup_count: Size,
+) -> (Map<Digest, Layer>, List<List<Digest>>) {
+  claim result.1.size == setup_count
+  claim every setup, ids in result.1 { stands_for(result.0, ids, groups, setup) }
+
+  var layers = Map<Digest, Layer>(), stacks = List.filled_by(setup_count, _ => List<Digest>())
+  for done, group in groups {
+    invariant stacks.size == setup_count
+    invariant every setup, ids in stacks { stands_for(layers, ids, groups[..done], setup) }
+
+    id = @digest_of(group.files)
+    spec (earlier_layers, earlier_stacks) = (layers, stacks)
+    add_layer(edit layers, id, Layer {
+      files: group.files,
+      bytes: group.bytes + archive.end_marker.size,
+    })
+
+    add_to_stacks(edit stacks, id, group.setups)
+    prove every setup, ids in stacks { stands_for(layers, ids, groups[..done + 1], setup) } by {
+      prove every file: FileId {
+        plans.copies(layers, earlier_stacks[setup], file)
+          == plans.copies(earlier_layers, earlier_stacks[setup], file)
+      }
+    }
   }
 
-  catalog = Catalog.of(state, needs)
-  groups = grouping.group_files(needs, published, id => catalog.entry(id).bytes)
+  (layers, stacks)
+}
 
-  var layers = Map<Digest, Layer>(), stacks = List.filled_by(names.size, _ => List<Digest>())
-  for group in merging.merge_to_limit(groups, names.size, limit) {
-    id = catalog.digest_of(group.files)
-    for setup in group.setups.iter() { stacks[setup].push(id) }
-    layers[id] = Layer { files: group.files, bytes: group.bytes + archive.end_marker.size }
+// The layers with these ids are as many as the setup's groups, and have the same files.
+spec fn stands_for(
+  layers: Map<Digest, Layer>,
+  ids: [Digest],
+  groups: [Group],
+  setup: Size,
+) -> Bool {
+  ids.size == groups.count(group => group.setups.has(setup))
+    and (every id in ids { layers.has(id) })
+    and every file: FileId {
+      plans.copies(layers, ids, file) == grouping.copies(groups, setup, file)
+    }
+}
+
+// Two groups can end up with the same files, and are then one layer.
+fn add_layer(edit layers: Map<Digest, Layer>, id: Digest, take layer: Layer) {
+  claim layers.get(id) == layer
+  claim every other: Digest {
+    if other != id or (old layers).has(id) { layers.get(other) == (old layers).get(other) }
   }
 
-  var setups = Map<SetupName, Published>()
-  for i, name in names {
-    setups[name] = Published { version: versions[i], layers: stacks[i].sorted() }
+  if layers.get(id) is some(earlier) and earlier != layer {
+    panic("different files have different hashes")
   }
 
-  Plan { limit, layers, setups }
+  layers[id] = layer
+}
+
+fn add_to_stacks(edit stacks: List<List<Digest>>, id: Digest, setups: BitSet) {
+  claim stacks.size == (old stacks).size
+  claim every setup, ids in stacks {
+    ids == if setups.has(setup) { (old stacks)[setup] + [id] } else { (old stacks)[setup] }
+  }
+
+  listed = setups.list()
+  for done, setup in listed {
+    invariant stacks.size == (old stacks).size
+    invariant every other, ids in stacks {
+      ids
+        == if listed[..done].has(other) { (old stacks)[other] + [id] } else { (old stacks)[other] }
+    }
+
+    stacks[setup].push(id)
+  }
 }
 
 // The files that a plan is about, each read from the store once. `entries` is in the order of their

@@ -4,7 +4,8 @@ import json { Json }
 import server/http { Request, Response, Staff }
 import server/verbs { Verbs }
 import ./planning
-import ./state { database, LayerLimit, Plan, SetupName, SetupNames, State }
+import ./plans { Plan }
+import ./state { database, LayerLimit, SetupName, SetupNames, State }
 
 pub fn add_routes(edit router: http.Router<Text>) {
   slow = http.Options { memory: 4 << 30, cpu: 60s, time_limit: 10m }
@@ -45,6 +46,18 @@ fn summarize(state: State, plan: Plan) -> Summary {
 
 // Fails unless the plan suits the state as it is now, which may have changed during planning.
 fn check_still_applies(state: State, publication: Publication, plan: Plan) {
+  claim if succeeds {
+    every name, setup in plan.setups { state.uploads.row(name) == setup.upload.value }
+  }
+
+  claim if succeeds {
+    every name: SetupName {
+      if state.published.row(name) is some(setup) {
+        setup.layers.size <= plan.limit or publication.setups.has(name)
+      }
+    }
+  }
+
   if publication.layer_limit is none and plan.limit != state.layer_limit {
     fail error.conflict(
       "The layer limit was changed meanwhile, so publish again.",
@@ -53,7 +66,7 @@ fn check_still_applies(state: State, publication: Publication, plan: Plan) {
   }
 
   for name, setup in plan.setups {
-    if state.uploads.read(name, upload => upload.version) != setup.version {
+    if state.uploads.read(name, upload => upload == setup.upload.value) != true {
       reason = error.conflict("was changed meanwhile, so publish it again", code: "setup_changed")
       fail error.with_field(reason, name)
     }
@@ -80,7 +93,7 @@ fn publish(caller: Staff<Text>, request: Request, publication: Publication) -> R
   database.write(request, caller, (state, _) => {
     // The setups that the request names get the plan's layers, and no other is touched.
     claim if succeeds {
-      every name in publication.setups { state.published.row(name) == plan.setups.get(name) }
+      every name in publication.setups { state.published.row(name) == plan.published(name) }
     }
 
     claim every name: SetupName {

@@ -33,3 +33,9 @@ test "a plan is refused if its setup has been uploaded again or removed" {
   now.uploads.remove("art")
   expect refusal(now, plan, sets_limit: false) == "setup_changed"
 }
+
+test "a plan is refused if its setup's files differ, even under the same version" {
+  var (now, plan) = planned_for_art()
+  now.uploads.put("art", Upload { version: "a".repeat(64), files: [0] })
+  expect refusal(now, plan, sets_limit: false) == "setup_changed"
+}

@@ -1,8 +1,10 @@
 // The stored data, and the rules that it follows.
+import error
 import server/saved_state { Tx }
 import server/store
 import ./digest { Digest }
 import ./file_sets { ContentSize, File }
+import ./plans { Plan }
 
 // The bytes themselves are in a file, which is saved before this row is (contents.stet).
 pub data Content { size: ContentSize }
@@ -94,33 +96,88 @@ pub spec fn State.differs_only_in(self, before: State, name: SetupName) -> Bool 
   }
 }
 
-// New downloads for some setups. `layers` has each layer that they use, new or not.
-pub data Plan { limit: LayerLimit, layers: Map<Digest, Layer>, setups: Map<SetupName, Published> }
-
-pub fn State.publish(edit self, names: [SetupName], plan: Plan) {
-  // The named setups get the plan's layers, and every other setup keeps the ones that it had.
-  claim every name: SetupName {
-    @published.row(name)
-      == if names.has(name) { plan.setups.get(name) } else { (old @published).row(name) }
+// A layer's id is a hash of its files, so one that's stored under the same id should be the same.
+fn State.add_layers(edit self, layers: Map<Digest, Layer>) {
+  claim identical(self, State { ..old self, layers: @layers })
+  claim if succeeds {
+    every id: Digest {
+      @layers.row(id) == (layers.get(id) else (old @layers).row(id))
+    }
   }
-
-  claim every name in names { plan.setups.has(name) }
 
   // No published layer is replaced.
   claim every id: Digest {
     if (old @layers).row(id) is some(layer) { @layers.row(id) == layer }
   }
 
-  for id, layer in plan.layers {
-    if not @layers.has(id) { @layers.insert(id, layer) }
+  for id, layer in layers {
+    match @layers.read(id, stored => stored == layer) {
+      none => @layers.insert(id, layer)
+      some(true) => {}
+      some(false) => fail error.other("two different layers have the id {id}")
+    }
+  }
+}
+
+pub fn State.publish(edit self, names: [SetupName], plan: Plan) {
+  // The named setups get the plan's layers, and every other setup keeps the ones that it had.
+  claim every name: SetupName {
+    @published.row(name)
+      == if succeeds and names.has(name) {
+        plan.published(name)
+      } else {
+        (old @published).row(name)
+      }
   }
 
+  claim if succeeds {
+    @layer_limit == plan.limit and every name in names { plan.setups.has(name) }
+  }
+
+  // The plan's layers are stored as they were planned, and no other is added.
+  claim if succeeds {
+    every id: Digest {
+      @layers.row(id) == (plan.layers.get(id) else (old @layers).row(id))
+    }
+  }
+
+  // No published layer is replaced.
+  claim every id: Digest {
+    if (old @layers).row(id) is some(layer) { @layers.row(id) == layer }
+  }
+
+  @add_layers(plan.layers)
   for name in names {
-    @published.put(name, plan.setups.get(name) else panic("a plan has each setup that's named"))
+    @published.put(name, plan.published(name) else panic("a plan has each setup that's named"))
   }
 
   @layer_limit = plan.limit
 }
+
+// How many times unpacking these layers writes a file.
+pub spec fn State.copies(self, ids: [Digest], file: FileId) -> Int {
+  ids.sum(id => if @layers.row(id) is some(layer) { layer.files.count_of(file) } else { 0 })
+}
+
+// The setup's layers are stored, and have each file of its latest upload once, and no other file.
+pub spec fn State.has_exact_layers(self, name: SetupName) -> Bool {
+  @published.row(name) is some(setup)
+    and @uploads.row(name) is some(upload)
+    and setup.version == upload.version
+    and (every id in setup.layers { @layers.row(id) is not none })
+    and every file: FileId { @copies(setup.layers, file) == Int(upload.files.has(file)) }
+}
+
+// Every published setup is within the limit, and has only layers that can be downloaded.
+pub spec fn State.is_valid(self) -> Bool {
+  every name: SetupName {
+    if @published.row(name) is some(setup) {
+      setup.layers.size <= @layer_limit and every id in setup.layers { @layers.row(id) is not none }
+    }
+  }
+}
+
+pub proof fn new_state_is_valid() { claim State {}.is_valid() }
 
 // The files that unpacking these layers writes, with any repeats.
 spec fn State.unpacked(self, ids: [Digest]) -> [FileId] {
@@ -205,5 +262,15 @@ pub State is saved_state.Stored {
     }
 
     tx.guard_rule("no setup exceeds the layer limit", within_limit)
+
+    // Those last two are proved as well. Only tests can skip a proof (package.stet).
+    if not tx.skips_proof {
+      proved require every name: SetupName {
+        now = published.row(name)
+        now is none or now == before.published.row(name) or after.has_exact_layers(name)
+      }
+
+      proved require if before.is_valid() { after.is_valid() }
+    }
   }
 }

@@ -61,6 +61,16 @@ test "a layer never changes" {
   expect broken_rule(state => state.layers.remove(layer_id(2))) == rule
 }
 
+test "a stored layer stands in for a planned one only if they're the same" {
+  var state = sample_state()
+  expect state.add_layers(Map.of_pairs([(layer_id(1), Layer { files: [1], bytes: 0 })])) succeeds
+  other = each(Layer { files: [2], bytes: 0 }, Layer { files: [1], bytes: 512 })
+  expect state.add_layers(Map.of_pairs([(layer_id(1), other)])) fails error.Error {
+    status: 500,
+    ..,
+  }
+}
+
 test "an upload or a removal alters no other setup" {
   rule = "an upload or a removal alters no other setup"
   math = Upload { version: hash, files: [2] }
