@@ -13,12 +13,41 @@ const max_plain_size = (1 << 33) - 1
 
 pub const end_marker: List<u8> = List.filled(2 * block_size, u8(0))
 
-// How many bytes a file adds to an archive.
-pub fn entry_size(file: File) -> Size { header(file).size + file.size + padding(file.size).size }
+spec fn in_blocks(size: Int) -> Int { (size + block_size - 1) / block_size * block_size }
 
-pub fn padding(size: Size) -> List<u8> { List.filled(size.round_up(block_size) - size, u8(0)) }
+// The size of a pax record of up to 9,999 bytes, given that of the part after its length.
+spec fn record_size(rest: Int) -> Int {
+  rest + if rest < 9 { 1 } else if rest < 98 { 2 } else if rest < 997 { 3 } else { 4 }
+}
+
+spec fn header_size(file: File) -> Int {
+  if file.path.size <= max_plain_path and file.path.is_ascii() and file.size <= max_plain_size {
+    return block_size
+  }
+
+  records = record_size(" path=\n".size + file.path.size)
+    + record_size(" size=\n".size + signed_decimal(file.size).size)
+  2 * block_size + in_blocks(records)
+}
+
+// How many bytes a file adds to an archive.
+pub spec fn size_of(file: File) -> Int { header_size(file) + in_blocks(file.size) }
+
+pub fn entry_size(file: File) -> Size {
+  claim result == size_of(file)
+
+  header(file).size + file.size + padding(file.size).size
+}
+
+pub fn padding(size: Size) -> List<u8> {
+  claim size + result.size == in_blocks(size)
+
+  List.filled(size.round_up(block_size) - size, u8(0))
+}
 
 pub fn header(file: File) -> List<u8> {
+  claim result.size == header_size(file)
+
   if file.path.size <= max_plain_path and file.path.is_ascii() and file.size <= max_plain_size {
     return plain_header(file.path, file.size, '0')
   }
@@ -35,15 +64,24 @@ pub fn header(file: File) -> List<u8> {
 
 // A record begins with its own length, which counts those digits too.
 fn pax_record(key: Str, value: Str) -> Text {
+  proved require key.size + value.size < 9_000
+  claim result.size == record_size(key.size + value.size + 3)
+
   rest = " {key}={value}\n"
   var length = rest.size
-  while "{length}".size + rest.size > length { length += 1 }
+  while "{length}".size + rest.size > length {
+    invariant rest.size <= length <= record_size(rest.size)
+
+    length += 1
+  }
+
   "{length}{rest}"
 }
 
 // Every file has mode 644, and root and 1970 for its owner and time.
 fn plain_header(name: Str, size: Size, kind: u8) -> List<u8> {
   require name.size <= max_plain_path, size <= max_plain_size
+  claim result.size == block_size
 
   var block = List.filled(block_size, u8(0))
   put(edit block, 0, name)

@@ -9,7 +9,11 @@ fn is_digest(text: Str) -> Bool {
   text.size == 64 and text.bytes.all(byte => byte is '0'..='9' | 'a'..='f')
 }
 
+pub spec fn digest_of(input: [u8]) -> [u8] { codec.hex_of(sha256.sha256_of(input)) }
+
 pub fn finish(hash: Sha256) -> Digest {
+  claim result == codec.hex_of(hash.digest_spec())
+
   Digest.of(codec.hex(hash.digest())) else panic("a SHA-256 hash is 64 hex digits")
 }
 

@@ -35,17 +35,84 @@ pub fn find_clash(paths: [Text]) -> Text? {
   none
 }
 
-// Names a set of files by the hash of the lines that sha256sum would print for them, so anyone can
-// check it. The files have to be added in the order of their paths.
-pub type Listing { hash: Sha256 }
-
-pub fn Listing.new() -> Listing { Listing { hash: Sha256.new() } }
-
-pub fn Listing.add(edit self, file: File) {
-  @hash.add(file.sha256)
-  @hash.add("  ")
-  @hash.add(file.path)
-  @hash.add("\n")
+// What sha256sum prints for these files.
+pub spec fn lines_for(files: [File]) -> [u8] {
+  files.flat_map(file => file.sha256 + "  " + file.path + "\n")
 }
 
-pub fn Listing.digest(self) -> Digest { digest.finish(@hash) }
+pub spec fn are_in_path_order(files: [File]) -> Bool {
+  every j in 0..files.size {
+    every i in 0..j { files[i].path <= files[j].path }
+  }
+}
+
+// A set of files is named by the hash of their lines, in the order of their paths, so anyone can
+// check the name.
+pub spec fn is_name_of(name: Digest, files: [File]) -> Bool {
+  any listed: List<File> {
+    is_permutation(listed, files)
+      and are_in_path_order(listed)
+      and name == digest.digest_of(lines_for(listed))
+  }
+}
+
+// The lines for any more could be too long for SHA-256.
+pub const max_listed_files = 1 << 47
+
+// Works out the name of a set of files, which have to be added in the order of their paths.
+pub type Listing { hash: Sha256, pub readonly files: ProofOnly<List<File>> }
+  claim @hash.has_input(lines_for(@files)) and lines_for(@files).size <= @files.size * 8192
+  claim @files.size <= max_listed_files
+
+pub fn Listing.new() -> Listing {
+  claim result.files.size == 0
+
+  Listing { hash: Sha256.new(), files: proof_only([]) }
+}
+
+pub fn Listing.add(edit self, file: File) {
+  proved require @files.size < max_listed_files
+  claim @files == old @files + [file]
+
+  spec earlier = lines_for(@files)
+  add_text(edit @hash, proof_only(earlier), file.sha256)
+  add_text(edit @hash, proof_only(earlier + file.sha256), "  ")
+  add_text(edit @hash, proof_only(earlier + file.sha256 + "  "), file.path)
+  add_text(edit @hash, proof_only(earlier + file.sha256 + "  " + file.path), "\n")
+  @files = proof_only(@files + [file])
+}
+
+inline fn add_text(edit hash: Sha256, earlier: ProofOnly<List<u8>>, text: Str) {
+  proved require hash.has_input(earlier), earlier.size + text.size < 1 << 60
+  claim hash.has_input(earlier + text)
+
+  spec was = hash
+  hash.add(text)
+  proof hash.add_appends_input(was, earlier, text)
+}
+
+pub fn Listing.digest(self) -> Digest {
+  claim if are_in_path_order(@files) { is_name_of(result, @files) }
+
+  proof @hash.digest_matches_spec(lines_for(@files))
+  digest.finish(@hash)
+}
+
+pub fn name_of(files: [File]) -> Digest {
+  require files.size <= max_listed_files
+  claim if are_in_path_order(files) { is_name_of(result, files) }
+
+  var listing = Listing.new()
+  for done, file in files {
+    invariant listing.files == files[..done]
+
+    listing.add(file)
+  }
+
+  listing.digest()
+}
+
+pub proof fn name_ignores_order(name: Digest, files: [File], reordered: [File]) {
+  require is_name_of(name, files), is_permutation(files, reordered)
+  claim is_name_of(name, reordered)
+}

@@ -7,7 +7,7 @@ import ./file_sets { File, Listing }
 import ./grouping { Group }
 import ./merging
 import ./plans { Plan, PlannedSetup }
-import ./state { FileId, Layer, LayerLimit, SetupName, State, Upload }
+import ./state { no_file, FileId, Layer, LayerLimit, SetupName, State, Upload }
 
 // Returns layers for the latest uploads of the named setups. With `regroup`, it ignores the layers
 // that they have now.
@@ -24,6 +24,10 @@ pub fn plan(state: State, names: [SetupName], limit: LayerLimit, regroup: Bool) 
     every name, setup in result.setups { state.uploads.row(name) == setup.upload.value }
   }
 
+  claim if succeeds {
+    every id, layer in result.layers { state.is_labeled_right(id, layer) }
+  }
+
   uploads = latest_uploads(state, names)
   (published, own_layers) = layers_in_use(state, names, regroup)
   needs = List.filled_by(names.size, i => grouping.Setup {
@@ -34,7 +38,7 @@ pub fn plan(state: State, names: [SetupName], limit: LayerLimit, regroup: Bool) 
   catalog = Catalog.of(state, needs)
   groups = grouping.group_files(needs, published, id => catalog.entry(id).bytes)
   merged = merging.merge_to_limit(groups, names.size, limit)
-  (layers, stacks) = catalog.layers_for(merged, names.size)
+  (layers, stacks) = catalog.layers_for(proof_only(state), merged, names.size)
   prove every i, ids in stacks {
     ids.size <= limit and plans.add_up_to(layers, ids, uploads[i].files)
   }
@@ -97,24 +101,24 @@ fn layers_in_use(
 // Makes each group a layer. Returns those by their ids, and the ids of each setup's.
 fn Catalog.layers_for(
   self,
+  state: ProofOnly<State>,
   groups: [Group],
   setup_count: Size,
 ) -> (Map<Digest, Layer>, List<List<Digest>>) {
+  proved require @is_from(state)
+  claim every id, layer in result.0 { state.is_labeled_right(id, layer) }
   claim result.1.size == setup_count
   claim every setup, ids in result.1 { stands_for(result.0, ids, groups, setup) }
 
   var layers = Map<Digest, Layer>(), stacks = List.filled_by(setup_count, _ => List<Digest>())
   for done, group in groups {
+    invariant every id, layer in layers { state.is_labeled_right(id, layer) }
     invariant stacks.size == setup_count
     invariant every setup, ids in stacks { stands_for(layers, ids, groups[..done], setup) }
 
-    id = @digest_of(group.files)
+    (id, layer) = @layer_of(state, group.files)
     spec (earlier_layers, earlier_stacks) = (layers, stacks)
-    add_layer(edit layers, id, Layer {
-      files: group.files,
-      bytes: group.bytes + archive.end_marker.size,
-    })
-
+    add_layer(edit layers, id, layer)
     add_to_stacks(edit stacks, id, group.setups)
     prove every setup, ids in stacks { stands_for(layers, ids, groups[..done + 1], setup) } by {
       prove every file: FileId {
@@ -178,14 +182,31 @@ fn add_to_stacks(edit stacks: List<List<Digest>>, id: Digest, setups: BitSet) {
 type Catalog { entries: List<Entry>, positions: Map<FileId, Size> }
 data Entry { id: FileId, file: File, bytes: Size }
 
+spec fn Entry.is_from(self, state: State) -> Bool {
+  state.files.row(@id) == @file and @bytes == archive.size_of(@file)
+}
+
+spec fn Catalog.is_from(self, state: State) -> Bool {
+  (every entry in @entries { entry.is_from(state) })
+    and (every id, position in @positions {
+      position < @entries.size and @entries[position].id == id
+    })
+    and every j in 0..@entries.size {
+      every i in 0..j { @entries[i].file.path <= @entries[j].file.path }
+    }
+}
+
 fn Catalog.of(state: State, needs: [grouping.Setup]) -> Catalog {
+  claim result.is_from(state)
+
   var ids = Set<FileId>()
   for setup in needs { ids.extend(setup.files) }
 
-  var entries = ids.map(id => {
+  var entries = List<Entry>()
+  for id in ids {
     file = state.file(id)
-    Entry { id, bytes: archive.entry_size(file), file }
-  })
+    entries.push(Entry { id, bytes: archive.entry_size(file), file })
+  }
 
   entries.sort_by(entry => entry.file.path[..])
   var positions = Map<FileId, Size>()
@@ -199,8 +220,37 @@ fn Catalog.position(self, id: FileId) -> Size {
 
 fn Catalog.entry(self, id: FileId) -> read Entry { @entries[@position(id)] }
 
-fn Catalog.digest_of(self, files: [FileId]) -> Digest {
-  var listing = Listing.new()
-  for position in files.map(id => @position(id)).sorted() { listing.add(@entries[position].file) }
-  listing.digest()
+// Returns the layer of these files, and its id.
+fn Catalog.layer_of(self, state: ProofOnly<State>, files: [FileId]) -> (Digest, Layer) {
+  require files.size <= file_sets.max_listed_files
+  proved require @is_from(state)
+  claim result.1.files == files and state.is_labeled_right(result.0, result.1)
+
+  var positions = files.map(id => @position(id))
+  spec unsorted = positions
+  positions.sort()
+  prove every position in positions { position < @entries.size }
+  var listing = Listing.new(), bytes = archive.end_marker.size
+  for done, position in positions {
+    invariant listing.files == @files_at(positions[..done])
+    invariant bytes == listing.files.sum(file => archive.size_of(file)) + archive.end_marker.size
+
+    listing.add(@entries[position].file)
+    bytes += @entries[position].bytes
+  }
+
+  prove @files_at(unsorted) == state.files_of(files)
+  prove is_permutation(listing.files, state.files_of(files)) by {
+    permutation_map(positions, unsorted, position => @file_at(position))
+  }
+
+  id = listing.digest()
+  proof file_sets.name_ignores_order(id, listing.files, state.files_of(files))
+  (id, Layer { files, bytes })
+}
+
+spec fn Catalog.file_at(self, position: Size) -> File { @entries.get(position)?.file else no_file }
+
+spec fn Catalog.files_at(self, positions: [Size]) -> [File] {
+  positions.map(position => @file_at(position))
 }

@@ -4,7 +4,7 @@ import json { Json }
 import server/http { Request, Response, SignedIn, Staff }
 import server/verbs { Verbs }
 import ./digest { Digest }
-import ./file_sets { File, FilePath, Listing }
+import ./file_sets { File, FilePath }
 import ./state { database, FileId, SetupName, State, Upload }
 
 const max_files = 250_000
@@ -97,14 +97,14 @@ fn upload(caller: Staff<Text>, request: Request, name: SetupName, manifest: Mani
     return http.json(409, json.encode(e))
   }
 
-  var ids = List<FileId>(), listing = Listing.new()
+  version = request.compute(() => file_sets.name_of(files))
+  var ids = List<FileId>()
   for batch in files.chunks(files_per_change) {
     ids.append(database.change(caller, (state, _) => state.number_files(batch)))
-    for file in batch { listing.add(file) }
   }
 
   ids.sort()
-  new_upload = Upload { version: listing.digest(), files: ids }
+  new_upload = Upload { version: version, files: ids }
   database.write(request, caller, (state, _) => {
     // An upload changes nobody's downloads, not even its own setup's.
     claim state.differs_only_in(old state, name)

@@ -2,6 +2,7 @@
 import error
 import server/saved_state { Tx }
 import server/store
+import ./archive
 import ./digest { Digest }
 import ./file_sets { ContentSize, File }
 import ./plans { Plan }
@@ -76,6 +77,25 @@ pub fn State.number_files(edit self, files: [File]) -> List<FileId> {
   var ids = List<FileId>()
   for file in files { ids.push(@number_file(file)) }
   ids
+}
+
+pub const no_file = File { path: "none", sha256: "0".repeat(64), size: 0 }
+
+pub spec fn State.has_files(self, ids: [FileId]) -> Bool {
+  every id in ids { @files.row(id) is not none }
+}
+
+// The files that have these numbers. It's only used together with `has_files`.
+pub spec fn State.files_of(self, ids: [FileId]) -> [File] {
+  ids.map(id => @files.row(id) else no_file)
+}
+
+// The layer's id and size are those of its files.
+pub spec fn State.is_labeled_right(self, id: Digest, layer: Layer) -> Bool {
+  @has_files(layer.files)
+    and file_sets.is_name_of(id, @files_of(layer.files))
+    and layer.bytes
+      == @files_of(layer.files).sum(file => archive.size_of(file)) + archive.end_marker.size
 }
 
 pub fn State.file(self, id: FileId) -> File {
