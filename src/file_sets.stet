@@ -19,16 +19,45 @@ fn is_file_path(path: Str) -> Bool {
 
 pub data File is Json { path: FilePath, sha256: Digest, size: ContentSize }
 
+// Two of the paths are the same, or one is a folder that another is in.
+pub spec fn has_clash(paths: [Text]) -> Bool {
+  not paths.all_distinct(path => path) or any inner in paths {
+    any folder in paths { is_inside(inner, folder) }
+  }
+}
+
+spec fn is_inside(path: Text, folder: Text) -> Bool {
+  folder.size < path.size and path[folder.size] == '/' and path.bytes[..folder.size] == folder.bytes
+}
+
+pub proof fn clash_ignores_order(paths: [Text], reordered: [Text]) {
+  require is_permutation(paths, reordered)
+  claim has_clash(paths) == has_clash(reordered)
+
+  permutation_distinct(paths, reordered, path => path)
+  permutation_has_same_items(paths, reordered)
+}
+
 // Returns a path that's listed twice, or that's needed for both a file and a folder.
 pub fn find_clash(paths: [Text]) -> Text? {
+  claim (result is not none) == has_clash(paths)
+  claim if result is some(path) { paths.has(path) }
+
   var seen = Set<Text>()
-  for path in paths {
+  for done, path in paths {
+    invariant every other: Text { seen.has(other) == paths[..done].has(other) }
+    invariant paths[..done].all_distinct(other => other)
+
     if not seen.add(path) { return path }
   }
 
   for path in paths {
     for at, byte in path.bytes {
-      if byte == '/' and seen.has(path[..at]) { return path[..at] }
+      if byte == '/' and seen.has(path[..at]) {
+        folder: Text = path[..at]
+        prove paths.has(folder) and is_inside(path, folder)
+        return folder
+      }
     }
   }
 

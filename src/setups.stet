@@ -4,10 +4,8 @@ import json { Json }
 import server/http { Request, Response, SignedIn, Staff }
 import server/verbs { Verbs }
 import ./digest { Digest }
-import ./file_sets { File, FilePath }
+import ./manifests { Manifest, MissingContents }
 import ./state { database, FileId, SetupName, State, Upload }
-
-const max_files = 250_000
 
 // Other writers wait for a change, so a setup's files are numbered a batch at a time.
 const files_per_change = 5_000
@@ -59,52 +57,19 @@ fn list(_: SignedIn<Text>, request: Request, wanted: Wanted) -> SetupPage {
   })
 }
 
-data Entry { path: FilePath, sha256: Digest }
-type Entries = List<Entry> where it.size <= max_files, "may have at most 250,000 files"
-data Manifest is Json { files: Entries }
-
-data MissingContents is Json {
-  error: Text = "missing_contents",
-  message: Text = "Upload these contents, and then send the setup again.",
-  missing: List<Digest>,
-}
-
-// Returns the manifest's files in the order of their paths, with the sizes of their contents.
-fn find_contents(state: State, manifest: Manifest) -> List<File> {
-  var files = List<File>(), missing = Set<Digest>()
-  for entry in manifest.files {
-    match state.contents.get(entry.sha256) {
-      some(content) =>
-        files.push(File { path: entry.path, sha256: entry.sha256, size: content.size })
-      none => _ = missing.add(entry.sha256)
-    }
-  }
-
-  if not missing.is_empty() { fail MissingContents { missing: missing.keys() } }
-  files.sort_by(file => file.path[..])
-  files
-}
-
 fn upload(caller: Staff<Text>, request: Request, name: SetupName, manifest: Manifest) -> Response {
-  clash = request.compute(() => file_sets.find_clash(manifest.files.map(entry => entry.path)))
-  if clash is some(path) {
-    reason = error.bad_request("is listed twice, or is also a folder", code: "path_clash")
-    fail error.with_field(reason, path)
-  }
-
   // Contents are never removed, so they're still there when the setup is saved.
-  files = database.read(request, state => find_contents(state, manifest)) catch MissingContents(e) {
+  sent = database.read(request, state => manifest.check(state)) catch MissingContents(e) {
     return http.json(409, json.encode(e))
   }
 
-  version = request.compute(() => file_sets.name_of(files))
   var ids = List<FileId>()
-  for batch in files.chunks(files_per_change) {
+  for batch in sent.files.chunks(files_per_change) {
     ids.append(database.change(caller, (state, _) => state.number_files(batch)))
   }
 
   ids.sort()
-  new_upload = Upload { version: version, files: ids }
+  new_upload = Upload { version: sent.version, files: ids }
   database.write(request, caller, (state, _) => {
     // An upload changes nobody's downloads, not even its own setup's.
     claim state.differs_only_in(old state, name)
