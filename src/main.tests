@@ -4,6 +4,7 @@ import json
 import sha256
 import tasks
 import server/scenarios { Reply, TestClient, anonymous, as_user, kill, power_loss, start }
+import ./numbering
 
 with scenarios
 
@@ -89,6 +90,14 @@ test "a setup with a bad or clashing path is refused" {
     expect clash.status() == 400 and clash.text_at("error") == "path_clash"
     expect clash.text_at("field") == "a"
     expect technician().get("/setups").int_at("setups.size") == 0
+  })
+}
+
+test "a setup whose files fill several batches is saved whole" {
+  with_server(() => {
+    files = List.filled_by<Text>(numbering.files_per_change + 1, i => "{i.zero_pad(5)}={i % 2}")
+    expect upload("art", files.reversed()) == layer_id(files)
+    expect publish(["art"]).status() == 200 and layers_of("art") == [layer_id(files)]
   })
 }
 

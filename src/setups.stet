@@ -5,10 +5,8 @@ import server/http { Request, Response, SignedIn, Staff }
 import server/verbs { Verbs }
 import ./digest { Digest }
 import ./manifests { Manifest, MissingContents }
+import ./numbering { Numbered }
 import ./state { database, FileId, SetupName, State, Upload }
-
-// Other writers wait for a change, so a setup's files are numbered a batch at a time.
-const files_per_change = 5_000
 
 pub fn add_routes(edit router: http.Router<Text>) {
   router.read("GET /setups", list)
@@ -58,25 +56,30 @@ fn list(_: SignedIn<Text>, request: Request, wanted: Wanted) -> SetupPage {
 }
 
 fn upload(caller: Staff<Text>, request: Request, name: SetupName, manifest: Manifest) -> Response {
+  // It saves nothing but the manifest's files, and only under the name in the address.
+  claim before numbering.number(_, set) { manifest.lists(set.files) }
+  claim before Numbered.save(saved, _, saved_name) {
+    saved_name == name and any numbering.number(_, _) returned made { identical(made, saved) }
+  }
+
   // Contents are never removed, so they're still there when the setup is saved.
   sent = database.read(request, state => manifest.check(state)) catch MissingContents(e) {
     return http.json(409, json.encode(e))
   }
 
-  var ids = List<FileId>()
-  for batch in sent.files.chunks(files_per_change) {
-    ids.append(database.change(caller, (state, _) => state.number_files(batch)))
-  }
-
-  ids.sort()
-  new_upload = Upload { version: sent.version, files: ids }
+  numbered = numbering.number(caller, sent)
   database.write(request, caller, (state, _) => {
     // An upload changes nobody's downloads, not even its own setup's.
     claim state.differs_only_in(old state, name)
     claim identical(state.published, old state.published)
 
-    state.uploads.put(name, new_upload)
-    http.json_of(200, view(state, name, new_upload))
+    // The saved upload has the files that were sent.
+    claim if numbered.was_made_before(state) {
+      state.uploads.row(name) is some(saved) and numbering.stands_for(state, saved, numbered.sent)
+    }
+
+    numbered.save(edit state, name)
+    http.json_of(200, view(state, name, numbered.upload))
   })
 }
 

@@ -60,8 +60,11 @@ pub const database = saved_state.Database<State>.new()
 
 // Returns the file's number, giving it one if it's new.
 fn State.number_file(edit self, file: File) -> FileId {
-  if @files.find(it => it.path_and_hash, (file.path, file.sha256)) is some((known, _)) {
-    return known
+  claim @files.row(result) == file and @keeps_files_of(old self)
+
+  if @files.find(it => it.path_and_hash, (file.path, file.sha256)) is some((id, known)) {
+    if known.size != file.size { panic("a content's size never changes") }
+    return id
   }
 
   id = @files.size()
@@ -70,13 +73,25 @@ fn State.number_file(edit self, file: File) -> FileId {
 }
 
 pub fn State.number_files(edit self, files: [File]) -> List<FileId> {
-  claim every id: FileId {
-    if (old @files).row(id) is some(known) { @files.row(id) == known }
-  }
+  claim @keeps_files_of(old self)
+  claim @has_files(result) and @files_of(result) == files
 
   var ids = List<FileId>()
-  for file in files { ids.push(@number_file(file)) }
+  for done, file in files {
+    invariant @keeps_files_of(old self) and ids.size == done
+    invariant every i, id in ids { @files.row(id) == files[i] }
+
+    ids.push(@number_file(file))
+  }
+
   ids
+}
+
+// Each number that the earlier state had given out still stands for the same file.
+pub spec fn State.keeps_files_of(self, earlier: State) -> Bool {
+  every id: FileId {
+    if earlier.files.row(id) is some(known) { @files.row(id) == known }
+  }
 }
 
 pub const no_file = File { path: "none", sha256: "0".repeat(64), size: 0 }
@@ -88,6 +103,11 @@ pub spec fn State.has_files(self, ids: [FileId]) -> Bool {
 // The files that have these numbers. It's only used together with `has_files`.
 pub spec fn State.files_of(self, ids: [FileId]) -> [File] {
   ids.map(id => @files.row(id) else no_file)
+}
+
+pub proof fn State.files_ignore_order(self, ids: [FileId], reordered: [FileId]) {
+  require is_permutation(ids, reordered)
+  claim is_permutation(@files_of(ids), @files_of(reordered))
 }
 
 // The layer's id and size are those of its files.

@@ -1,0 +1,81 @@
+// Turns a setup's files into the list of numbers that's saved for it.
+import server/http { Staff }
+import ./file_sets { File }
+import ./manifests { FileSet }
+import ./state { database, FileId, SetupName, State, Upload }
+
+// Other writers wait for a change, so a setup's files are numbered a batch at a time.
+pub const files_per_change = 5_000
+
+// An upload that's ready to save. For proofs, it keeps the files that it was made from, and the
+// state that each batch left.
+pub type Numbered {
+  pub readonly upload: Upload,
+  pub readonly sent: ProofOnly<FileSet>,
+  states: ProofOnly<List<State>>,
+}
+  claim every later: State {
+    if comes_after(later, @states) { stands_for(later, @upload, @sent) }
+  }
+
+// The rule that a file never changes makes this true of any later state of the store.
+spec fn comes_after(later: State, states: [State]) -> Bool {
+  every earlier in states { later.keeps_files_of(earlier) }
+}
+
+pub spec fn Numbered.was_made_before(self, later: State) -> Bool { comes_after(later, @states) }
+
+// In this state, the upload has the set's version and each of its files once, and no other file.
+pub spec fn stands_for(state: State, upload: Upload, set: FileSet) -> Bool {
+  upload.version == set.version
+    and state.has_files(upload.files)
+    and is_permutation(state.files_of(upload.files), set.files)
+}
+
+pub fn Numbered.save(self, edit state: State, name: SetupName) { state.uploads.put(name, @upload) }
+
+data Batch { ids: List<FileId>, state: ProofOnly<State> }
+
+fn number_batch(edit state: State, files: [File]) -> Batch {
+  ids = state.number_files(files)
+  Batch { ids, state: proof_only(state) }
+}
+
+pub fn number(caller: Staff<Text>, sent: FileSet) -> Numbered {
+  claim if succeeds { identical(result.sent, sent) }
+
+  var ids = List<FileId>()
+  spec var states = List<State>()
+  while ids.size < sent.files.size {
+    invariant ids.size <= sent.files.size
+    invariant every later: State {
+      if comes_after(later, states) {
+        every i, id in ids { later.files.row(id) == sent.files[i] }
+      }
+    }
+
+    files = sent.files[ids.size..].first_items(files_per_change)
+    batch = database.change(caller, (state, _) => number_batch(edit state, files))
+    prove batch.ids.size == files.size
+      and every i, id in batch.ids { batch.state.files.row(id) == files[i] }
+    spec states = states + [batch.state]
+    ids.append(batch.ids)
+  }
+
+  spec in_path_order = ids
+  ids.sort()
+  prove every later: State {
+    if comes_after(later, states) {
+      later.has_files(ids) and is_permutation(later.files_of(ids), sent.files)
+    }
+  } by {
+    prove later.files_of(in_path_order) == sent.files
+    later.files_ignore_order(ids, in_path_order)
+  }
+
+  Numbered {
+    upload: Upload { version: sent.version, files: ids },
+    sent: proof_only(sent),
+    states: proof_only(states),
+  }
+}
