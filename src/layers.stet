@@ -20,6 +20,15 @@ pub fn add_routes(edit router: http.Router<Text>) {
 data LayerView is Json { id: Digest, bytes: Size, files: List<File> }
 
 fn view(state: State, id: Digest) -> LayerView {
+  claim succeeds == (state.layers.row(id) is not none)
+  claim if succeeds {
+    state.layers.row(id) is some(stored)
+      and result.id == id
+      and result.bytes == stored.bytes
+      and is_permutation(result.files, state.files_of(stored.files))
+      and file_sets.are_in_path_order(result.files)
+  }
+
   layer = error.found(state.layers.get(id))
   var files = layer.files.map(file => state.file(file))
   files.sort_by(file => file.path[..])

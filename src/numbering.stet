@@ -1,5 +1,6 @@
 // Turns a setup's files into the list of numbers that's saved for it.
 import server/http { Staff }
+import ./digest { Digest }
 import ./file_sets { File }
 import ./manifests { FileSet }
 import ./state { database, FileId, SetupName, State, Upload }
@@ -78,4 +79,34 @@ pub fn number(caller: Staff<Text>, sent: FileSet) -> Numbered {
     sent: proof_only(sent),
     states: proof_only(states),
   }
+}
+
+// The rule of exactness is about numbers, and this is what it means for a laptop: unpacking a
+// setup's layers writes each file that was sent once, and nothing else.
+pub proof fn layers_unpack_to_what_was_sent(state: State, name: SetupName, sent: FileSet) {
+  require state.has_exact_layers(name)
+  require state.uploads.row(name) is some(upload) and stands_for(state, upload, sent)
+  claim state.published.row(name) is some(setup)
+    and is_permutation(state.files_of(state.unpacked(setup.layers)), sent.files)
+
+  if state.published.row(name) is some(setup) and state.uploads.row(name) is some(upload) {
+    unpacked = state.unpacked(setup.layers)
+    permutation_distinct(state.files_of(upload.files), sent.files, file => file.path)
+    prove upload.files.all_distinct(id => id)
+    prove every id: FileId { unpacked.count_of(id) == upload.files.count_of(id) } by {
+      unpacking_adds_up(state, setup.layers, id)
+      listed_once(upload.files, id)
+    }
+
+    state.files_ignore_order(unpacked, upload.files)
+  }
+}
+
+proof fn unpacking_adds_up(state: State, layers: [Digest], id: FileId) {
+  claim state.unpacked(layers).count_of(id) == state.copies(layers, id)
+}
+
+proof fn listed_once(ids: [FileId], id: FileId) {
+  require ids.all_distinct(other => other)
+  claim ids.count_of(id) == Int(ids.has(id))
 }

@@ -82,6 +82,16 @@ fn check_still_applies(state: State, publication: Publication, plan: Plan) {
 
 // Planning is slow, so it's done before the change, which other writers have to wait for.
 fn publish(caller: Staff<Text>, request: Request, publication: Publication) -> Response {
+  // It plans for the setups and the limit that were asked for, and saves that plan.
+  claim before planning.plan(state, planned, limit, _) {
+    limit == (publication.layer_limit else state.layer_limit)
+      and every name: SetupName { planned.has(name) == publication.setups.has(name) }
+  }
+
+  claim before State.publish(_, _, saved) {
+    any planning.plan(_, _, _, _) returned made { identical(made, saved) }
+  }
+
   // The order and any repeats of the names make no difference to the layers.
   var names = publication.setups.sorted()
   names.dedup()

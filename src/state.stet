@@ -220,7 +220,7 @@ pub spec fn State.is_valid(self) -> Bool {
 pub proof fn new_state_is_valid() { claim State {}.is_valid() }
 
 // The files that unpacking these layers writes, with any repeats.
-spec fn State.unpacked(self, ids: [Digest]) -> [FileId] {
+pub spec fn State.unpacked(self, ids: [Digest]) -> [FileId] {
   ids.flat_map(id => @layers.row(id)?.files else [])
 }
 
