@@ -41,6 +41,11 @@ fn add_routes(edit router: http.Router<Text>) {
   // Only staff can call a route that saves anything.
   claim before http.Router.adds(_, route, _) { route.entry is :staff or not route.writes }
 
+  // Only the health check is open to a caller who hasn't signed in.
+  claim before http.Router.adds(_, route, _) {
+    route.entry is :staff | :credential or route.text == "GET /healthz"
+  }
+
   contents.add_routes(edit router)
   setups.add_routes(edit router)
   publications.add_routes(edit router)
