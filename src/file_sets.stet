@@ -33,9 +33,6 @@ spec fn is_inside(path: Text, folder: Text) -> Bool {
 pub proof fn clash_ignores_order(paths: [Text], reordered: [Text]) {
   require is_permutation(paths, reordered)
   claim has_clash(paths) == has_clash(reordered)
-
-  permutation_distinct(paths, reordered, path => path)
-  permutation_has_same_items(paths, reordered)
 }
 
 // Returns a path that's listed twice, or that's needed for both a file and a folder.
@@ -46,18 +43,13 @@ pub fn find_clash(paths: [Text]) -> Text? {
   var seen = Set<Text>()
   for done, path in paths {
     invariant every other: Text { seen.has(other) == paths[..done].has(other) }
-    invariant paths[..done].all_distinct(other => other)
 
     if not seen.add(path) { return path }
   }
 
   for path in paths {
     for at, byte in path.bytes {
-      if byte == '/' and seen.has(path[..at]) {
-        folder: Text = path[..at]
-        prove paths.has(folder) and is_inside(path, folder)
-        return folder
-      }
+      if byte == '/' and seen.has(path[..at]) { return path[..at] }
     }
   }
 
@@ -103,27 +95,16 @@ pub fn Listing.add(edit self, file: File) {
   proved require @files.size < max_listed_files
   claim @files == old @files + [file]
 
-  spec earlier = lines_for(@files)
-  add_text(edit @hash, proof_only(earlier), file.sha256)
-  add_text(edit @hash, proof_only(earlier + file.sha256), "  ")
-  add_text(edit @hash, proof_only(earlier + file.sha256 + "  "), file.path)
-  add_text(edit @hash, proof_only(earlier + file.sha256 + "  " + file.path), "\n")
+  @hash.add(file.sha256)
+  @hash.add("  ")
+  @hash.add(file.path)
+  @hash.add("\n")
   @files = proof_only(@files + [file])
-}
-
-inline fn add_text(edit hash: Sha256, earlier: ProofOnly<List<u8>>, text: Str) {
-  proved require hash.has_input(earlier), earlier.size + text.size < 1 << 60
-  claim hash.has_input(earlier + text)
-
-  spec was = hash
-  hash.add(text)
-  proof hash.add_appends_input(was, earlier, text)
 }
 
 pub fn Listing.digest(self) -> Digest {
   claim if are_in_path_order(@files) { is_name_of(result, @files) }
 
-  proof @hash.digest_matches_spec(lines_for(@files))
   digest.finish(@hash)
 }
 

@@ -65,8 +65,6 @@ fn Manifest.find_contents(self, state: State) -> List<File> {
 
   var files = List<File>(), missing = Set<Digest>()
   for done, entry in @files {
-    invariant missing.is_empty()
-      == every earlier in @files[..done] { state.contents.row(earlier.sha256) is not none }
     invariant if missing.is_empty() {
       files.size == done and every i, file in files {
         file.path == @files[i].path

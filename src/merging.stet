@@ -81,8 +81,6 @@ pub fn merge_to_limit(groups: [Group], setup_count: Size, limit: LayerLimit) -> 
   stacks = List.filled_by(setup_count, _ => Stack {})
   var merger = Merger { limit, pieces: [], stacks, over_limit: BitSet.new() }
   for position, group in groups {
-    invariant merger.is_consistent() and merger.limit == limit and merger.stacks.size == setup_count
-    invariant are_made_from(merger.pieces, groups)
     invariant every setup: Size {
       every file: FileId {
         copies_in(merger.pieces, setup, file) == copies(groups[..position], setup, file)
@@ -117,7 +115,8 @@ fn Merger.reach_limit(edit self, groups: ProofOnly<List<Group>>) {
 
   while @tallest_over_limit() is some(setup) {
     invariant @is_consistent() and are_made_from(@pieces, groups)
-    invariant @limit == old @limit and @stacks.size == (old @stacks).size
+
+    // A step only changes which pieces a setup's files are in.
     invariant every other: Size {
       every file: FileId {
         copies_in(@pieces, other, file) == copies_in(old @pieces, other, file)
@@ -153,9 +152,6 @@ fn Merger.add(edit self, take piece: Piece) {
 
   setups = piece.setups.list()
   for done, setup in setups {
-    invariant identical(@pieces, old @pieces)
-      and @limit == old @limit
-      and @stacks.size == (old @stacks).size
     invariant every other, stack in @stacks {
       @over_limit.has(other) == (stack.layer_count > @limit)
         and stack.layer_count == (old @stacks)[other].layer_count + Int(setups[..done].has(other))
@@ -242,8 +238,6 @@ fn Merger.cheapest_pair(self, candidates: [PieceId]) -> (PieceId, PieceId) {
   user_counts = candidates.map(id => @pieces[id].setups.count())
   var best: (Int, Int, PieceId, PieceId)? = none
   for i, first_id in candidates {
-    invariant if best is some((_, _, a, b)) { is_pair(candidates, a, b) } else { i == 0 }
-
     first = @pieces[first_id]
     var in_need = copy first.setups
     in_need.retain_all(@over_limit)
@@ -332,9 +326,6 @@ fn Merger.leave(edit self, id: PieceId, leaving: BitSet) {
 
   setups = leaving.list()
   for done, setup in setups {
-    invariant identical(@pieces, old @pieces)
-      and @limit == old @limit
-      and @stacks.size == (old @stacks).size
     invariant every other, stack in @stacks {
       @over_limit.has(other) == (stack.layer_count > @limit)
         and stack.layer_count == (old @stacks)[other].layer_count - Int(setups[..done].has(other))

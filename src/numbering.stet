@@ -57,8 +57,6 @@ pub fn number(caller: Staff<Text>, sent: FileSet) -> Numbered {
 
     files = sent.files[ids.size..].first_items(files_per_change)
     batch = database.change(caller, (state, _) => number_batch(edit state, files))
-    prove batch.ids.size == files.size
-      and every i, id in batch.ids { batch.state.files.row(id) == files[i] }
     spec states = states + [batch.state]
     ids.append(batch.ids)
   }
@@ -71,7 +69,6 @@ pub fn number(caller: Staff<Text>, sent: FileSet) -> Numbered {
     }
   } by {
     prove later.files_of(in_path_order) == sent.files
-    later.files_ignore_order(ids, in_path_order)
   }
 
   Numbered {
@@ -92,10 +89,8 @@ pub proof fn layers_unpack_to_what_was_sent(state: State, name: SetupName, sent:
   if state.published.row(name) is some(setup) and state.uploads.row(name) is some(upload) {
     unpacked = state.unpacked(setup.layers)
     permutation_distinct(state.files_of(upload.files), sent.files, file => file.path)
-    prove upload.files.all_distinct(id => id)
     prove every id: FileId { unpacked.count_of(id) == upload.files.count_of(id) } by {
       unpacking_adds_up(state, setup.layers, id)
-      listed_once(upload.files, id)
     }
 
     state.files_ignore_order(unpacked, upload.files)
@@ -104,9 +99,4 @@ pub proof fn layers_unpack_to_what_was_sent(state: State, name: SetupName, sent:
 
 proof fn unpacking_adds_up(state: State, layers: [Digest], id: FileId) {
   claim state.unpacked(layers).count_of(id) == state.copies(layers, id)
-}
-
-proof fn listed_once(ids: [FileId], id: FileId) {
-  require ids.all_distinct(other => other)
-  claim ids.count_of(id) == Int(ids.has(id))
 }

@@ -45,11 +45,6 @@ pub fn plan(state: State, names: [SetupName], limit: LayerLimit, regroup: Bool) 
 
   var setups = Map<SetupName, PlannedSetup>()
   for i, name in names {
-    invariant every other: SetupName { setups.has(other) == names[..i].has(other) }
-    invariant every other, setup in setups {
-      state.uploads.row(other) == setup.upload.value and setup.is_right(layers, limit)
-    }
-
     ids = stacks[i].sorted()
     proof plans.order_is_ignored(layers, stacks[i], ids, uploads[i].files)
     setups[name] = PlannedSetup { upload: uploads[i], layers: ids }
@@ -167,7 +162,6 @@ fn add_to_stacks(edit stacks: List<List<Digest>>, id: Digest, setups: BitSet) {
 
   listed = setups.list()
   for done, setup in listed {
-    invariant stacks.size == (old stacks).size
     invariant every other, ids in stacks {
       ids
         == if listed[..done].has(other) { (old stacks)[other] + [id] } else { (old stacks)[other] }
@@ -240,9 +234,7 @@ fn Catalog.layer_of(self, state: ProofOnly<State>, files: [FileId]) -> (Digest, 
   }
 
   prove @files_at(unsorted) == state.files_of(files)
-  prove is_permutation(listing.files, state.files_of(files)) by {
-    permutation_map(positions, unsorted, position => @file_at(position))
-  }
+  prove is_permutation(listing.files, state.files_of(files))
 
   id = listing.digest()
   proof file_sets.name_ignores_order(id, listing.files, state.files_of(files))

@@ -77,12 +77,7 @@ pub fn State.number_files(edit self, files: [File]) -> List<FileId> {
   claim @has_files(result) and @files_of(result) == files
 
   var ids = List<FileId>()
-  for done, file in files {
-    invariant @keeps_files_of(old self) and ids.size == done
-    invariant every i, id in ids { @files.row(id) == files[i] }
-
-    ids.push(@number_file(file))
-  }
+  for file in files { ids.push(@number_file(file)) }
 
   ids
 }
