@@ -1,5 +1,7 @@
 // Groups files by which setups need them. Setups and published layers are known here by their
 // positions in lists.
+part proofs/grouping
+
 import bitset { BitSet }
 import ./state { FileId, Layer }
 
@@ -52,22 +54,6 @@ pub fn group_files(
   reused_groups(published, reusers, bytes_of) + group_by_use(uses, bytes_of)
 }
 
-// How many times a setup gets a file from those of the first `count` layers that it reuses.
-spec fn reused(
-  published: [Layer],
-  reusers: [BitSet],
-  count: Int,
-  setup: Size,
-  file: FileId,
-) -> Int {
-  decreases count
-  claim result >= 0
-
-  if count <= 0 or count > published.size or count > reusers.size { return 0 }
-  last = if reusers[count - 1].has(setup) { published[count - 1].files.count_of(file) } else { 0 }
-  reused(published, reusers, count - 1, setup, file) + last
-}
-
 // Gives the setup each of the candidates in turn whose files are all still in `left`.
 fn reuse(
   published: [Layer],
@@ -101,29 +87,6 @@ fn reuse(
       }
     }
   }
-}
-
-proof fn one_more_reuser(
-  published: [Layer],
-  before: [BitSet],
-  after: [BitSet],
-  count: Int,
-  layer: Size,
-  setup: Size,
-  file: FileId,
-) {
-  require before.size == published.size, after.size == published.size, layer < published.size
-  require 0 <= count <= published.size
-  require every i in 0..published.size { i == layer or after[i].has(setup) == before[i].has(setup) }
-  claim reused(published, after, count, setup, file)
-    == reused(published, before, count, setup, file)
-      + if layer >= count or after[layer].has(setup) == before[layer].has(setup) {
-        0
-      } else if after[layer].has(setup) {
-        published[layer].files.count_of(file)
-      } else {
-        -published[layer].files.count_of(file)
-      }
 }
 
 // Removes a layer's files from `left`, if it has them all.
@@ -181,10 +144,6 @@ fn reused_groups(
 // by those layers too keeps what has just changed away from what hasn't, and what other setups have
 // away from what they don't, so that later publications find more to reuse.
 data Use { setups: BitSet = BitSet.new(), layers: List<Size> = [] }
-
-spec fn is_new_to(uses: Map<FileId, Use>, setup: Size, file: FileId) -> Bool {
-  uses.get(file) is some(found) and found.setups.has(setup)
-}
 
 fn note_new_files(files: BitSet, setup: Size, edit uses: Map<FileId, Use>) {
   claim every other: Size {

@@ -4,6 +4,8 @@
 // can move to their combination. Any other setup keeps the piece that it has, whose files are then
 // in two downloads. Each step picks the pair that adds the fewest such bytes for each setup that it
 // brings closer to the limit.
+part proofs/merging
+
 import bitset { BitSet }
 import ./grouping { copies, Group }
 import ./state { FileId, LayerLimit }
@@ -29,46 +31,6 @@ data Piece {
 data Stack { layer_count: Size = 0, by_size: Heap<(Size, PieceId)> = Heap() }
 
 type Merger { limit: LayerLimit, pieces: List<Piece>, stacks: List<Stack>, over_limit: BitSet }
-
-// The `files` that proofs keep for each piece are those of its parts.
-spec fn are_made_from(pieces: [Piece], groups: [Group]) -> Bool {
-  every piece in pieces {
-    match piece.parts {
-      :group(position) => position < groups.size and piece.files == groups[position].files
-      :pair(first, second) => first < pieces.size
-        and second < pieces.size
-        and piece.files == pieces[first].files + pieces[second].files
-    }
-  }
-}
-
-// How many times a setup gets a file from its pieces.
-spec fn copies_in(pieces: [Piece], setup: Size, file: FileId) -> Int {
-  pieces.sum(piece => if piece.setups.has(setup) { piece.files.count_of(file) } else { 0 })
-}
-
-spec fn piece_count(pieces: [Piece], setup: Size) -> Int {
-  pieces.count(piece => piece.setups.has(setup))
-}
-
-spec fn Stack.entries_for(self, id: PieceId) -> Int {
-  @by_size.items().count(entry => entry.1 == id)
-}
-
-// The stack counts and lists each of the setup's pieces once.
-spec fn Stack.agrees_with(self, pieces: [Piece], setup: Size) -> Bool {
-  @layer_count == piece_count(pieces, setup) and every id: PieceId {
-    Int(id < pieces.size and pieces[id].setups.has(setup))
-      <= @entries_for(id)
-      <= Int(id < pieces.size)
-  }
-}
-
-spec fn Merger.is_consistent(self) -> Bool {
-  every setup, stack in @stacks {
-    stack.agrees_with(@pieces, setup) and @over_limit.has(setup) == (stack.layer_count > @limit)
-  }
-}
 
 // Returns groups that give each setup the same files as before, in at most `limit` of them.
 pub fn merge_to_limit(groups: [Group], setup_count: Size, limit: LayerLimit) -> List<Group> {
@@ -130,18 +92,6 @@ fn Merger.reach_limit(edit self, groups: ProofOnly<List<Group>>) {
     (first, second) = @cheapest_pair(candidates)
     @combine(first, second, groups)
     proof fewer_in_all(before, @stacks, setup)
-  }
-}
-
-proof fn fewer_in_all(before: [Stack], after: [Stack], setup: Size) {
-  require before.size == after.size,
-    every i in 0..after.size { after[i].layer_count <= before[i].layer_count }
-  claim after.sum(stack => stack.layer_count)
-      + Int(setup < after.size and after[setup].layer_count < before[setup].layer_count)
-    <= before.sum(stack => stack.layer_count)
-
-  if after.size > 0 {
-    fewer_in_all(before[..after.size - 1], after[..after.size - 1], setup)
   }
 }
 
@@ -218,15 +168,6 @@ fn Stack.smallest_pieces(edit self, pieces: [Piece], setup: Size) -> List<PieceI
   }
 
   found
-}
-
-proof fn at_most_one(pieces: [Piece], setup: Size, only: PieceId) {
-  require every id, piece in pieces { id == only or not piece.setups.has(setup) }
-  claim piece_count(pieces, setup) <= Int(only < pieces.size)
-}
-
-spec fn is_pair(candidates: [PieceId], first: PieceId, second: PieceId) -> Bool {
-  first != second and candidates.has(first) and candidates.has(second)
 }
 
 // The candidates are two or more pieces of a setup that's over the limit. Among pairs that cost the
@@ -390,8 +331,4 @@ fn Merger.files_of(self, id: PieceId, groups: [Group]) -> List<FileId> {
 
   files.sort()
   files
-}
-
-spec fn Merger.copies_of(self, id: PieceId, file: FileId) -> Int {
-  if id < @pieces.size { @pieces[id].files.count_of(file) } else { 0 }
 }
