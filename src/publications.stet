@@ -101,9 +101,12 @@ fn publish(caller: Staff<Text>, request: Request, publication: Publication) -> R
   })
 
   database.write(request, caller, (state, _) => {
-    // The setups that the request names get the plan's layers, and no other is touched.
+    // The setups that the request names get the plan's layers, which are exactly their uploads. No
+    // other setup is touched.
     claim if succeeds {
-      every name in publication.setups { state.published.row(name) == plan.published(name) }
+      every name in publication.setups {
+        state.published.row(name) == plan.published(name) and state.has_exact_layers(name)
+      }
     }
 
     claim every name: SetupName {

@@ -253,6 +253,7 @@ pub State is saved_state.Stored {
 
     kept_files = tx.keeps_rule("a file never changes", files.all_old_rows(before.files, _ => false))
     proved require kept_files
+    proved require tx.skips_proof or after.keeps_files_of(before)
 
     kept_layers =
       tx.keeps_rule("a layer never changes", layers.all_old_rows(before.layers, _ => false))
