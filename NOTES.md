@@ -17,10 +17,13 @@
 1. A setup's layers unpack to exactly the paths and bytes that were uploaded for it. Nothing is
    missing, nothing is extra, and no path comes twice.
 2. No setup has more layers than the limit.
-3. A layer that I downloaded once is the same whenever I download it again.
-4. Uploading or publishing one setup never changes what I download for another.
+3. A layer that I downloaded once is the same whenever I download it again. Its id and its size are
+   those of its files.
+4. Uploading, publishing or removing one setup never changes what I download for another. A published
+   setup has downloads until it's removed.
 5. If I fetch what a visit's list says, I have every layer of every setup that I named. It never has
-   me fetch a layer twice, one that I hold, or one that I don't need.
+   me fetch a layer twice, one that I hold, or one that I don't need. It gives each setup's own
+   layers and the true sizes, and calls a layer spare just when I hold it and don't need it.
 6. Only imaging staff can change anything, and only they and technicians can read anything.
 
 ## Other rules

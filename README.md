@@ -70,11 +70,11 @@ A publication gives new layers to the setups that it names, all at once, and to 
 So publish related setups together. After many updates, or after raising the limit, publish them
 with `"regroup": true`. That ignores their present layers, and technicians download the new ones once.
 
-An update isn't always a small download. Adding files to a setup adds a layer of just those, if the
-limit has room for it. But changing or removing a file replaces every layer that has it, and
-technicians fetch the rest of those layers' files again. In the test district below, changing one
-shared file to a new one of 2 KB costs a technician who held every layer 466 MB at a limit of 8. At
-a limit of 4, where four layers have that file, it costs 2.1 GB.
+An update isn't always a small download. Adding a few files to one setup usually is. But changing or
+removing a file replaces each layer that has it, for the setups that are published, and technicians
+fetch the rest of those layers' files again. In the test district below, changing one shared file to
+a new one of 2 KB costs a technician who held every layer 466 MB at a limit of 8. At a limit of 4,
+where four layers have that file, it costs 2.1 GB.
 
 The limit starts at 8, and a publication's `layer_limit` changes it for the whole store. To lower
 it, name every setup that's over the new limit, or you get 409 `over_limit`.
@@ -86,24 +86,50 @@ grade, subject or model, save far less: 16%, when each of 200 lacked its own twe
 ## What's checked
 
 **Proved**
-- No route edits or removes a published layer's list of files, or a file's path, hash or size.
-- A plan covers just the setups that were named, and saving it leaves every other setup's list of
-  layers as it was. That uploads and removals leave other setups alone is only tested.
-- A visit is answered whenever all of its setups are published. Each layer that they need is then
-  held or listed to fetch, and isn't called spare. None is listed twice, or if it's held or not needed.
-- Every route that saves anything is for staff only. Telling staff by their token is only tested.
+- *Uploads.* The saved upload has just the paths and hashes that were sent, and its version is their
+  hash. No path comes twice, or is both a file and a folder. The checks on a list refuse it only for
+  such a clash, or for a content that's missing.
+- *Exactness.* Whenever any route gives a setup new layers, they have each file of its latest upload
+  once, and no other file. Grouping, merging and the rest of the planner are proved to give that.
+- *The limit.* After any change, every published setup is within the limit, and its layers are
+  stored. The planner's greedy merging always has a pair to combine, and ends within the limit.
+- *Layers.* No route edits or removes a layer, or a file's path, hash or size. Each layer of a
+  publication has the hash of its files as its id, and the size of their archive as its `bytes`. It's
+  stored as it was planned, and listed with those files.
+- *Other setups.* Uploading a setup alters nobody's downloads. A removal or a publication alters
+  only those of the setups that its request names. No route can alter one setup's downloads in a
+  change that uploads or removes another, or take them away without removing the setup.
+- *Visits.* A visit is answered just when all of its setups are published, and gives each one's own
+  version and layers. `fetch` is the layers that are needed and not held, and `spare` is those that
+  are held and not needed, once each. Each size is that layer's, and `fetch_bytes` is their sum.
+- *Callers.* Every route that saves anything is for staff only, and all but `/healthz` need a token.
+
+**Where the proofs stop**
+- They're about requests that finish. That one doesn't panic, or run out of time or memory, is only
+  tested.
+- They go from a request that has been read to the values in its reply, and take the libraries' word
+  for the store. JSON and the bytes of a download are outside them.
+- An upload's files and a layer's id and size are proved as of when they're worked out. They stay
+  right because no file ever changes, which is proved by itself. Those two proofs, and that only the
+  named setups are published, are about today's routes, and a new route would need its own.
+- They start from an empty store, and don't look again at rows that an older release saved.
 
 **Checked as it runs**
-- Before a publication is saved, each setup's layers are compared with its upload, and their number
-  with the limit. The comparison is proved to pass only if they have the same files, as many times
-  each. That the planner's answers always pass is only tested.
+- The proof of exactness doesn't assume that equal hashes mean equal files. It rests on comparisons
+  in each publication: that each upload is still the one that was planned for, that two layers with
+  one id are the same, and that a reused layer has no file twice.
+- Exactness and the limit are also checked before each change is saved. So is that a new file's
+  content is stored and has that size, which isn't proved.
 - A content's hash is checked when it's uploaded and on every download. If the disk has damaged it,
-  the download fails or breaks off. Uploading it again mends it.
+  the download gets 500, or breaks off short of its length if it has begun. What arrived may have
+  the damaged bytes, so unpack only a download that's complete. Uploading the content again mends it.
 
 **Only tested**
-- Reading an upload, refusing bad paths, and writing the archives, which the system's tar unpacks.
+- Telling callers by their tokens, refusing bad paths, a publication's totals, and writing the
+  archives, which the system's tar unpacks.
+- That the routes accept valid requests, and that damage is caught before and during a download.
 - How much is saved, and two updates to the test district at a limit of 8. Adding three files to one
   setup is a small download. Changing one shared file has the whole of its layer fetched again.
 - Crashes, power cuts, a full disk, callers who race, and random histories against a plain model.
 - Size, by slow/largest.py: a file of 8 GiB, 1,000 setups in one publication, and 100 setups of
-  250,000 files in another. Each publication took under 10 s, and the server about 1 GB of memory.
+  250,000 files in another. Each publication took under 10 s, and the server about 1.2 GB of memory.
