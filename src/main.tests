@@ -353,13 +353,17 @@ test "the limit is lowered only along with every setup that's over it" {
   })
 }
 
+fn regroup(names: [Text]) -> Reply {
+  staff().post("/publications", json.object().put("setups", names).put("regroup", true).finish())
+}
+
 test "regrouping finds sharing that the setups' old layers hide" {
   with_server(() => {
     upload_art_and_math()
     _ = publish_with_limit(["art", "math"], 1)
     expect publish_with_limit(["art", "math"], 2).int_at("new_bytes") == 0
 
-    regrouped = staff().post("/publications", `{"setups":["art","math"],"regroup":true}`)
+    regrouped = regroup(["art", "math"])
     expect regrouped.int_at("layer_count") == 3
     expect ["art", "math"].all(name => layers_of(name).has(layer_id(["os=kernel"])))
   })
@@ -531,6 +535,21 @@ test "a publication that races a lower limit never leaves a setup over it" {
         published.text_at("error") == "limit_changed"
       }
     }
+  })
+}
+
+test "a publication that races a regrouping doesn't undo it" {
+  with_server(() => {
+    upload_art_and_math()
+    _ = publish_with_limit(["art", "math"], 1)
+    _ = publish_with_limit([], 2)
+    replies = simulate(only: [], () => tasks.map_index(2, i => {
+      if i == 0 { regroup(["art", "math"]) } else { publish(["art"]) }
+    }))
+
+    expect replies[0].status() == 200
+    expect layers_of("art") == [layer_id(["os=kernel"]), layer_id(["app=art"])].sorted()
+    expect replies[1].status() == 200 or replies[1].text_at("error") == "setup_changed"
   })
 }
 
