@@ -113,6 +113,15 @@ fn publish(caller: Staff<Text>, request: Request, publication: Publication) -> R
       publication.setups.has(name) or state.published.row(name) == (old state).published.row(name)
     }
 
+    // Technicians never have to fetch a setup again for no reason, whatever ran during planning.
+    claim every name: SetupName {
+      if succeeds
+          and not publication.regroup
+          and (old state).is_up_to_date(name, state.layer_limit) {
+        state.published.row(name) == (old state).published.row(name)
+      }
+    }
+
     claim identical(state.uploads, old state.uploads)
 
     check_still_applies(state, publication, plan)

@@ -203,6 +203,13 @@ pub spec fn State.has_exact_layers(self, name: SetupName) -> Bool {
     and every file: FileId { @copies(setup.layers, file) == Int(upload.files.has(file)) }
 }
 
+// The setup's layers were made from the files that it has now, and are within this limit.
+pub spec fn State.is_up_to_date(self, name: SetupName, limit: LayerLimit) -> Bool {
+  @published.row(name) is some(setup)
+    and @uploads.row(name)?.version == setup.version
+    and setup.layers.size <= limit
+}
+
 // Every published setup is within the limit, and has only layers that can be downloaded.
 pub spec fn State.is_valid(self) -> Bool {
   every name: SetupName {
