@@ -39,8 +39,10 @@
   Until then, visits get the version that was published last, or 404 if there's none.
 - Publishing a setup whose files haven't changed keeps its layers, unless it's regrouped or is over
   the limit.
-- If a named setup's files or the limit change while a publication is being worked out, it gets 409
-  `setup_changed` or `limit_changed`, and publishes nothing.
+- A publication publishes nothing, and gets 409, if something changes while it's being worked out:
+  - `setup_changed` if a named setup's files do, or if another publication gives it different layers
+    that this one would have had to keep.
+  - `limit_changed` if the limit does, unless this publication sets a limit of its own.
 - A held layer that the store doesn't know is listed as spare.
 - A download that breaks off starts again from the beginning.
 - The server won't start without both lists of tokens, or if a token is in both.

@@ -99,6 +99,9 @@ grade, subject or model, save far less: 16%, when each of 200 lacked its own twe
 - *Other setups.* Uploading a setup alters nobody's downloads. A removal or a publication alters
   only those of the setups that its request names. No route can alter one setup's downloads in a
   change that uploads or removes another, or take them away without removing the setup.
+- *No needless downloads.* Unless it regroups, a publication never replaces layers that are of the
+  setup's latest upload and within the limit, even if publications overlap. That's checked on every
+  call, which gets 409 otherwise. That it succeeds when it runs alone is only tested.
 - *Visits.* A visit is answered just when all of its setups are published, and gives each one's own
   version and layers. `fetch` is the layers that are needed and not held, and `spare` is those that
   are held and not needed, once each. Each size is that layer's, and `fetch_bytes` is their sum.

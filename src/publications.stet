@@ -58,6 +58,12 @@ fn check_still_applies(state: State, publication: Publication, plan: Plan) {
     }
   }
 
+  claim if succeeds and not publication.regroup {
+    every name, setup in plan.setups {
+      if state.is_up_to_date(name, plan.limit) { state.published.row(name)?.layers == setup.layers }
+    }
+  }
+
   if publication.layer_limit is none and plan.limit != state.layer_limit {
     fail error.conflict(
       "The layer limit was changed meanwhile, so publish again.",
@@ -66,7 +72,15 @@ fn check_still_applies(state: State, publication: Publication, plan: Plan) {
   }
 
   for name, setup in plan.setups {
-    if state.uploads.read(name, upload => upload == setup.upload.value) != true {
+    has_same_files = state.uploads.read(name, upload => upload == setup.upload.value) == true
+
+    // A plan keeps layers that are up to date, so any others came from a publication since then.
+    was_overtaken = state.published.get(name) is some(now)
+      and now.version == setup.upload.version
+      and now.layers.size <= plan.limit
+      and now.layers != setup.layers
+
+    if not has_same_files or (was_overtaken and not publication.regroup) {
       reason = error.conflict("was changed meanwhile, so publish it again", code: "setup_changed")
       fail error.with_field(reason, name)
     }
