@@ -32,14 +32,24 @@ SETUPS = {
     "blank": {},
 }
 
+
+def upload(name, folder):
+    command = [sys.executable, UPLOAD, os.environ["URL"], name, folder]
+    return subprocess.run(command, env=os.environ | {"TOKEN": STAFF}).returncode
+
+
 with Server() as server:
     for name, files in SETUPS.items():
         Path(name).mkdir()
         for path, content in files.items():
             Path(name, path).parent.mkdir(parents=True, exist_ok=True)
             Path(name, path).write_bytes(content)
-        command = [sys.executable, UPLOAD, os.environ["URL"], name, name]
-        subprocess.run(command, env=os.environ | {"TOKEN": STAFF}, check=True)
+        assert upload(name, name) == 0
+
+    # These names aren't allowed, and mustn't be taken for "art", whose files are compared below.
+    for name in ["art#", "art#2", "art?new", "%61rt"]:
+        assert upload(name, "math") == 1, name
+
     server.publish(SETUPS)
 
 with Server() as server:
