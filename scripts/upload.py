@@ -8,6 +8,7 @@ import json
 import os
 import sys
 import urllib.error
+import urllib.parse
 import urllib.request
 from concurrent.futures import ThreadPoolExecutor
 from pathlib import Path
@@ -43,6 +44,7 @@ def main(url, setup, folder):
     paths = {sha256: path for path, sha256 in hashes.items()}
     files = [{"path": path.relative_to(folder).as_posix(), "sha256": hashes[path]} for path in hashes]
     manifest = json.dumps({"files": files}).encode()
+    setup_url = f"{url}/setups/{urllib.parse.quote(setup, safe='')}"
 
     def send_content(sha256):
         with paths[sha256].open("rb") as file:
@@ -50,11 +52,11 @@ def main(url, setup, folder):
         if status != 204:
             sys.exit(f"{paths[sha256]}: {status} {reply}")
 
-    status, reply = put(f"{url}/setups/{setup}", manifest, "application/json")
+    status, reply = put(setup_url, manifest, "application/json")
     if status == 409 and "missing" in json.loads(reply):
         with ThreadPoolExecutor(8) as pool:
             list(pool.map(send_content, json.loads(reply)["missing"]))
-        status, reply = put(f"{url}/setups/{setup}", manifest, "application/json")
+        status, reply = put(setup_url, manifest, "application/json")
     if status != 200:
         sys.exit(f"{status} {reply}")
     print(reply)
