@@ -46,7 +46,7 @@ def most_setups(server, content):
     server.publish(setups, layer_limit=8)
     server.publish(setups, layer_limit=100, regroup=True)
     check(server, "scattered0", setups["scattered0"], 100)
-    held = [layer["id"] for layer in server.visit(setups)["fetch"]][:14_000]
+    held = [layer["id"] for layer in server.visit(setups)["fetch"]]
     server.visit(setups, held)
 
 

@@ -5,21 +5,35 @@ import sys
 sys.dont_write_bytecode = True
 from support.server import Server
 
+MAX_LIMIT, MAX_VISITED, MAX_PUBLISHED = 100, 1_000, 10_000
+
+
+def longest_names(prefix, count):
+    return [f"{prefix}{i}".ljust(100, "_") for i in range(count)]
+
+
 with Server() as server:
     tea = server.put_content(b"tea")
 
-    # A technician who has fetched 20,000 layers comes back, and lists them.
-    names = [f"ring{i}" for i in range(400)]
-    for i, name in enumerate(names):
-        server.put_setup(name, [(f"{(i + j) % 400}-{k}", tea) for k in range(1, 51) for j in (0, k)])
-    server.publish(names, layer_limit=100)
-    held = [layer["id"] for layer in server.visit(names)["fetch"]]
-    assert len(held) == 20_000
-    assert server.visit(names, held)["fetch"] == []
+    # A visited setup shares each file with a different unvisited one, so each file is a layer.
+    visited, unvisited = longest_names("visited", MAX_VISITED), longest_names("unvisited", MAX_LIMIT)
+    for i, name in enumerate(visited):
+        server.put_setup(name, [(f"{i}/{j}", tea) for j in range(MAX_LIMIT)])
+    for j, name in enumerate(unvisited):
+        server.put_setup(name, [(f"{i}/{j}", tea) for i in range(MAX_VISITED)])
+    server.publish(visited + unvisited, layer_limit=MAX_LIMIT)
 
-    # Lowering the limit takes a publication that names every setup that's over it.
-    others = [f"other{i}" for i in range(601)]
+    # A technician can list all that the largest visit needs, and as much again from an earlier one.
+    needed = [layer["id"] for layer in server.visit(visited)["fetch"]]
+    assert len(needed) == MAX_VISITED * MAX_LIMIT
+    earlier = [f"{i:064}" for i in range(len(needed))]
+    visit = server.visit(visited, earlier + needed)
+    assert visit["fetch"] == [] and visit["spare"] == earlier
+
+    # Lowering the limit takes one publication that names every setup that's over it.
+    others = longest_names("other", MAX_PUBLISHED - len(visited + unvisited))
     for name in others:
         server.put_setup(name, [("os", tea), (name, tea)])
     server.publish(others)
-    server.publish(names + others, layer_limit=1)
+    server.publish(visited + unvisited + others, layer_limit=1)
+    assert all(len(server.layers_of(names[-1])) == 1 for names in (visited, unvisited, others))
