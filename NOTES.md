@@ -33,8 +33,10 @@
 - A setup's name is up to 100 ASCII letters, digits, `.`, `_` and `-`, and doesn't begin with `.`.
   Any other name in an address gets 404, as does a hash that isn't in lower case.
 - A setup may have no files, and then has no layers.
-- A setup has at most 250,000 files, in a request of up to 64 MiB, and a file at most 1 TiB. A
-  publication or a visit names at most 1,000 setups, in up to 1 MiB. The layer limit is 1 to 100.
+- A setup has at most 250,000 files, in a request of up to 64 MiB, and a file at most 1 TiB. The
+  layer limit is 1 to 100.
+- A publication may be 1 MiB, which fits 10,000 setups with the longest names. A visit names at most
+  1,000 setups, in up to 16 MiB, which fits twice as many held layers as it can need.
 - Publishing takes a setup's latest upload, even if the setup is only named to lower the limit.
   Until then, visits get the version that was published last, or 404 if there's none.
 - Publishing a setup whose files haven't changed keeps its layers, unless it's regrouped or is over

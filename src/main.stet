@@ -65,7 +65,7 @@ fn main() {
   // Check the settings first, since opening the data may upgrade it, and that can't be undone.
   http_config.validate(host)
 
-  // A publication is one change, and can list 250,000 files for each of 1,000 setups.
+  // A publication is one change, and can list 250,000 files for each of its setups.
   with saved_state.Store = database.open(saved_state.Options { max_change_bytes: 1 << 30 }) {
     with settings.Given = settings.give(contents.Folder.open(data)) {
       cores.each(config.core_count(port), _ => {

@@ -78,7 +78,8 @@ fn layers_in_use(
   regroup: Bool,
 ) -> (List<Layer>, List<List<Size>>) {
   var current = Map.of(state.published.all().to_list(), ((name, setup)) => (name, setup.layers))
-  if regroup { current.retain((name, _) => not names.has(name)) }
+  named = Set.of(names)
+  if regroup { current.retain((name, _) => not named.has(name)) }
 
   // Only layers that some setup has now are reused, since technicians may have dropped the others.
   var in_use = Map<Digest, Size>(), published = List<Layer>()

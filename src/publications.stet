@@ -5,7 +5,7 @@ import server/http { Request, Response, Staff }
 import server/verbs { Verbs }
 import ./planning
 import ./plans { Plan }
-import ./state { database, LayerLimit, SetupName, SetupNames, State }
+import ./state { database, LayerLimit, SetupName, State }
 
 pub fn add_routes(edit router: http.Router<Text>) {
   slow = http.Options { memory: 4 << 30, cpu: 60s, time_limit: 10m }
@@ -13,9 +13,10 @@ pub fn add_routes(edit router: http.Router<Text>) {
 }
 
 // A `layer_limit` becomes the whole store's. It's changed here, so that setups can be brought under
-// a lower one at the same moment.
+// a lower one at the same moment. That may take all of them, so only the body's size limits
+// `setups`.
 data Publication is Json {
-  setups: SetupNames,
+  setups: List<SetupName>,
   layer_limit: LayerLimit? = none,
   regroup: Bool = false,
 }
@@ -86,8 +87,9 @@ fn check_still_applies(state: State, publication: Publication, plan: Plan) {
     }
   }
 
+  named = Set.of(publication.setups)
   for (name, setup) in state.published.all().to_list() {
-    if setup.layers.size > plan.limit and not publication.setups.has(name) {
+    if setup.layers.size > plan.limit and not named.has(name) {
       reason = error.conflict("is over the new limit, so publish it too", code: "over_limit")
       fail error.with_field(reason, name)
     }

@@ -24,8 +24,6 @@ FileIndexes is store.Indexes<FileId, File> {
 
 pub type SetupName = Text where is_setup_name(it), "must be up to 100 letters, digits, ., _ and -"
 
-pub type SetupNames = List<SetupName> where it.size <= 1_000, "may name at most 1,000 setups"
-
 fn is_setup_name(name: Str) -> Bool {
   1 <= name.size <= 100
     and name[0] != '.'

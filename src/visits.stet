@@ -4,11 +4,16 @@ import json { Json }
 import server/http { Request, SignedIn }
 import server/verbs { Verbs }
 import ./digest { Digest }
-import ./state { database, SetupName, SetupNames, State }
+import ./state { database, SetupName, State }
 
 // It's a POST because the lists can be too long for an address. It saves nothing.
-pub fn add_routes(edit router: http.Router<Text>) { router.read("POST /visits", show) }
+pub fn add_routes(edit router: http.Router<Text>) {
+  // The body has room for twice the 100,000 layers that a visit can need.
+  large = http.Options { max_body: 16 << 20, cpu: 10s }
+  router.with(large, group => group.read("POST /visits", show))
+}
 
+type SetupNames = List<SetupName> where it.size <= 1_000, "may name at most 1,000 setups"
 data Visit is Json { setups: SetupNames, held: List<Digest> = [] }
 
 data NeededSetup { name: SetupName, version: Digest, layers: List<Digest> }
