@@ -36,6 +36,10 @@ fn view(state: State, id: Digest) -> LayerView {
 }
 
 fn show(_: SignedIn<Text>, request: Request, id: Digest) -> LayerView {
+  claim if succeeds {
+    any view(_, asked) returned made { asked == id and identical(made, result) }
+  }
+
   database.read(request, state => view(state, id))
 }
 

@@ -28,6 +28,10 @@ data FetchList is Json {
 }
 
 fn show(_: SignedIn<Text>, request: Request, visit: Visit) -> FetchList {
+  claim if succeeds {
+    any fetch_list(_, asked) returned made { identical(asked, visit) and identical(made, result) }
+  }
+
   database.read(request, state => fetch_list(state, visit))
 }
 
