@@ -10,8 +10,18 @@
   folders aren't kept, so a program that's unpacked from a layer isn't marked as executable.
 - **Do `Readme` and `README` clash?** Paths are compared byte for byte, since the spec doesn't say
   what the laptops run. On a disk that ignores case, one of the two would overwrite the other.
+  Names that only some systems can unpack are accepted too, such as `CON`, `ab:c`, `.. ` and one of
+  over 255 bytes.
 - **Is anything ever deleted?** Layers and contents are kept for good, since a technician may still
-  have a list that names them. The disk only grows.
+  have a list that names them. The disk only grows, and so does memory, which has every layer's list
+  of files. The store refuses new data once memory is three quarters full.
+- **May an update be a large download?** Changing one shared file replaces each layer that has it
+  (README.md has figures). A small layer that overwrote the old file would avoid that, but layers
+  would then have to be unpacked in order, and would carry files that the setup doesn't have.
+- **Should the limit be lowered in stages?** Today one publication has to name every setup that's over
+  it. If those are too many for one request's size, time or memory, the limit can't be lowered.
+- **Should uploading a setup check its stored contents?** It doesn't read them, so it succeeds even if
+  the disk has lost one, and only a download finds that out. Checking would read the whole setup.
 
 ## Rules that must always hold
 1. A setup's layers unpack to exactly the paths and bytes that were uploaded for it. Nothing is

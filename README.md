@@ -16,6 +16,10 @@ Each of those settings is a list of `name:token` pairs, with commas between them
 `HOST` (127.0.0.1) and `PORT` (8080), and keeps everything in the folder `DATA` (data). A backup
 needs all of that folder, since the files' bytes are beside the store, in its contents/.
 
+If a download fails because the disk has lost or damaged a content, the log gives its hash. Send that
+file again with `curl -T FILE $URL/contents/HASH --oauth2-bearer $TOKEN`. Running scripts/upload.py
+again won't mend it, since that only sends contents that the store has never had.
+
 In another shell, upload two folders and publish them:
 
     mkdir -p tmp/art tmp/math
@@ -82,6 +86,9 @@ it, name every setup that's over the new limit, or you get 409 `over_limit`.
 The choice is greedy, and may not be the smallest. A test district of 312 setups takes 186 GB with
 no sharing, 4.3 GB with a limit of 4, and 1.7 GB with 8. Setups that differ at random, and not by
 grade, subject or model, save far less: 16%, when each of 200 lacked its own twentieth of the files.
+They're slow to plan too: 400 such setups of 100,000 files took 100 s. A publication also has only
+4 GiB to work in. That's enough for 1,000 similar setups of 250,000 files at a limit of 2, but at a
+limit of 1 it gets 500 and publishes nothing.
 
 ## What's checked
 
@@ -99,9 +106,6 @@ grade, subject or model, save far less: 16%, when each of 200 lacked its own twe
 - *Other setups.* Uploading a setup alters nobody's downloads. A removal or a publication alters
   only those of the setups that its request names. No route can alter one setup's downloads in a
   change that uploads or removes another, or take them away without removing the setup.
-- *No needless downloads.* Unless it regroups, a publication never replaces layers that are of the
-  setup's latest upload and within the limit, even if publications overlap. That's checked on every
-  call, which gets 409 otherwise. That it succeeds when it runs alone is only tested.
 - *Visits.* A visit is answered just when all of its setups are published, and gives each one's own
   version and layers. `fetch` is the layers that are needed and not held, and `spare` is those that
   are held and not needed, once each. Each size is that layer's, and `fetch_bytes` is their sum.
@@ -121,6 +125,9 @@ grade, subject or model, save far less: 16%, when each of 200 lacked its own twe
 - The proof of exactness doesn't assume that equal hashes mean equal files. It rests on comparisons
   in each publication: that each upload is still the one that was planned for, that two layers with
   one id are the same, and that a reused layer has no file twice.
+- Unless it regroups, a publication never replaces layers that are of the setup's latest upload and
+  within the limit, even if publications overlap. It's proved to check that, and gets 409 otherwise.
+  That a publication which runs alone passes the check is only tested.
 - Exactness and the limit are also checked before each change is saved. So is that a new file's
   content is stored and has that size, which isn't proved.
 - A content's hash is checked when it's uploaded and on every download. If the disk has damaged it,
@@ -128,11 +135,12 @@ grade, subject or model, save far less: 16%, when each of 200 lacked its own twe
   the damaged bytes, so unpack only a download that's complete. Uploading the content again mends it.
 
 **Only tested**
-- Telling callers by their tokens, refusing bad paths, a publication's totals, and writing the
-  archives, which the system's tar unpacks.
+- Telling callers by their tokens, refusing bad paths, a publication's totals, what
+  `GET /setups` and `GET /setups/:name` show, and writing the archives, which the system's tar unpacks.
 - That the routes accept valid requests, and that damage is caught before and during a download.
 - How much is saved, and two updates to the test district at a limit of 8. Adding three files to one
   setup is a small download. Changing one shared file has the whole of its layer fetched again.
 - Crashes, power cuts, a full disk, callers who race, and random histories against a plain model.
 - Size, by slow/largest.py: a file of 8 GiB, 1,000 setups in one publication, and 100 setups of
   250,000 files in another. Each publication took under 10 s, and the server about 1.2 GB of memory.
+  test/long_lists.py lowers the limit for 10,000 small setups, and sends the largest visit.
