@@ -1,27 +1,13 @@
 # Notes
 
 ## Open questions about the spec
-- **When are setups grouped?** Sharing needs several setups to be seen together, but an update
-  mustn't alter another setup. So an upload changes no download by itself. Staff then publish the
-  setups that they name, and only those get new lists of layers.
-- **What is the layer limit?** The spec gives no number. There's one limit for the whole store. It
-  starts at 8, and a publication may change it.
-- **Is a file more than a path and bytes?** Here it isn't. Modes, owners, times, links and empty
-  folders aren't kept, so a program that's unpacked from a layer isn't marked as executable.
-- **Do `Readme` and `README` clash?** Paths are compared byte for byte, since the spec doesn't say
-  what the laptops run. On a disk that ignores case, one of the two would overwrite the other.
-  Names that only some systems can unpack are accepted too, such as `CON`, `ab:c`, `.. ` and one of
-  over 255 bytes.
-- **Is anything ever deleted?** Layers and contents are kept for good, since a technician may still
-  have a list that names them. The disk only grows, and so does memory, which has every layer's list
-  of files. The store refuses new data once memory is three quarters full.
-- **May an update be a large download?** Changing one shared file replaces each layer that has it
-  (README.md has figures). A small layer that overwrote the old file would avoid that, but layers
-  would then have to be unpacked in order, and would carry files that the setup doesn't have.
-- **Should the limit be lowered in stages?** Today one publication has to name every setup that's over
-  it. If those are too many for one request's size, time or memory, the limit can't be lowered.
-- **Should uploading a setup check its stored contents?** It doesn't read them, so it succeeds even if
-  the disk has lost one, and only a download finds that out. Checking would read the whole setup.
+- **Is every `ID.tar` in the folder the command's own?** It takes any file that's named by 64 hex
+  digits in lower case and `.tar` to be one. So `--prune` removes one that the store doesn't know,
+  which a visit calls spare, and a damaged one that isn't needed. Without `--prune`, both stay.
+- **What if a held layer is first published between a visit and its top-up?** Only a layer from
+  another store could be. The visit ignored it and the top-up doesn't, so the top-up may be shorter
+  than the visit said: rule 7's "never one that I hold" wins. Sending the visit's `sources` as `held`
+  avoids that, and the command does.
 
 ## Rules that must always hold
 1. A setup's layers unpack to exactly the paths and bytes that were uploaded for it. Nothing is
@@ -35,8 +21,22 @@
    me fetch a layer twice, one that I hold, or one that I don't need. It gives each setup's own
    layers and the true sizes, and calls a layer spare just when I hold it and don't need it.
 6. Only imaging staff can change anything, and only they and technicians can read anything.
+7. Without `after`, a top-up and the layers that I hold have every content of the layers that I asked
+   for. It never has a content twice, one that I hold, or one that I don't need, and its length is
+   what my visit said.
+8. A layer that the command rebuilds is, byte for byte, the archive that the store sends for that id.
 
 ## Other rules
+- Uploading and publishing are separate. An upload changes no download, and a publication gives new
+  layers only to the setups that it names.
+- There's one layer limit for the whole store. It's lowered in one publication, which has to name
+  every setup that's over it.
+- A file is a path and bytes. Modes, owners, times, links and empty folders aren't kept.
+- The laptops run several systems, so paths are compared byte for byte, and staff answer for names
+  that suit theirs. `Readme` beside `README`, `CON` and a name of over 255 bytes are all accepted.
+- The store deletes no layer or content. It refuses new data once memory is three quarters full.
+- Uploading a setup doesn't reread its stored contents, so only a download finds a damaged one.
+- An update replaces whole layers, which top-ups make cheap.
 - A path is relative, has `/` between its names, and is at most 4,096 bytes. It can't have an empty
   name, `.`, `..`, a backslash, an ASCII control character or a drive such as `C:`.
 - A setup can't list a path twice, or use one for both a file and a folder (400 `path_clash`).
@@ -56,5 +56,14 @@
     that this one would have had to keep.
   - `limit_changed` if the limit does, unless this publication sets a limit of its own.
 - A held layer that the store doesn't know is listed as spare.
-- A download that breaks off starts again from the beginning.
+- A layer's download that breaks off starts again from the beginning. A top-up can go on after its
+  last whole content.
+- A top-up's request may be 32 MiB, which fits the longest `held` that a visit takes together with
+  the longest `fetch` that it gives.
+- The command asks for no top-up if it lacks no content, and then prints 0 bytes.
+- The command doesn't retry. After a broken download it fails, and the next run goes on from there,
+  even if it names other setups or they've been updated.
+- The command's working files have names that begin with `.top-up.`. A second run in a folder is
+  refused while the first is at work.
+- `visit.json` is the reply to the last successful run's visit, in which no damaged archive is held.
 - The server won't start without both lists of tokens, or if a token is in both.
