@@ -53,6 +53,7 @@ Then, as a technician, fetch and unpack one of them:
 | For technicians and staff | Body | Reply |
 |-|-|-|
 | `POST /visits` | `{"setups": [name], "held": [id]}` | Each of the `setups` with its layers, the layers to `fetch`, `fetch_bytes`, and the held layers that are `spare` |
+| `POST /top-ups` | `{"layers": [id], "held": [id]}`, and optionally `after` | An archive of the contents that are in `layers` and not in `held` |
 | `GET /setups/:name` | | `name`, `uploaded_version`, `published_version` and `layers` |
 | `GET /setups?from=&limit=` | | `layer_limit`, a page of `setups`, and `next`, to pass as `from` |
 | `GET /layers/:id` | | `id`, the archive's `bytes`, and its `files` |
@@ -61,6 +62,10 @@ Then, as a technician, fetch and unpack one of them:
 A refusal is `{"error", "message"}`, with a `field` if it's about one input, setup or path.
 `GET /healthz` needs no token. A layer's id, like a setup's version, is the SHA-256 of what
 `sha256sum` prints for its files, in the byte order of their paths.
+
+A top-up has each content once, named by its SHA-256, in ascending order. To go on with a broken
+one, pass the last hash that arrived whole as `after`. An unknown id in `held` is ignored, and the
+first in `layers` gets 404.
 
 ## How layers are chosen
 

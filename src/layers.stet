@@ -45,9 +45,13 @@ fn show(_: SignedIn<Text>, request: Request, id: Digest) -> LayerView {
 
 fn download(_: SignedIn<Text>, edit out: http.Stream, id: Digest, request: Request) {
   layer = database.read(request, state => view(state, id))
-  out.send_with(http.download("{id}.tar", []), to => {
-    to.set_length(layer.bytes)
-    for file in layer.files {
+  send_archive(edit out, "{id}.tar", layer.files, layer.bytes)
+}
+
+pub fn send_archive(edit out: http.Stream, name: Str, files: [File], bytes: Size) {
+  out.send_with(http.download(name, []), to => {
+    to.set_length(bytes)
+    for file in files {
       to.add(archive.header(file))
       contents.read(file.sha256, chunk => to.add(chunk))
       to.add(archive.padding(file.size))

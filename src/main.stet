@@ -12,6 +12,7 @@ import ./layers
 import ./publications
 import ./setups
 import ./state { database }
+import ./top_ups
 import ./visits
 
 const technician_role = 0
@@ -51,6 +52,7 @@ fn add_routes(edit router: http.Router<Text>) {
   publications.add_routes(edit router)
   layers.add_routes(edit router)
   visits.add_routes(edit router)
+  top_ups.add_routes(edit router)
   router.health("/healthz", () => true)
 }
 

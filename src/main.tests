@@ -605,6 +605,121 @@ test "nothing can be read without a known token" {
       paths: List<Text> = ["/setups", "/setups/art", "/layers/{id}", "/layers/{id}/tar"]
       for path in paths { expect client.get(path).status() == 401 }
       expect client.post("/visits", `{"setups":["art"]}`).status() == 401
+      expect client.post("/top-ups", json.encode(SentTopUp { layers: [id] })).status() == 401
+    }
+  })
+}
+
+data SentTopUp is json.Json { layers: List<Text>, held: List<Text> = [], after: Text? = none }
+
+fn top_up(layers: [Text], held: [Text], after: Text? = none) -> Reply {
+  technician().post("/top-ups", json.encode(SentTopUp { layers, held, after }))
+}
+
+// What a top-up of these contents, in this order, unpacks to.
+fn named_by_hash(contents: [Text]) -> List<Text> {
+  contents.map(content => "{hash_of(content)}={content}")
+}
+
+// Their hashes are in the order c, d, e, a, b.
+table Sample | size: Size {
+  a          | 1_000_000
+  b          | 1_000
+  c          | 2_000
+  d          | 600
+  e          | 100
+}
+
+fn Sample.content(self) -> Text { @name.repeat(@size) }
+
+fn has_just(reply: Reply, samples: [Sample]) -> Bool {
+  unpack(reply.bytes()) == named_by_hash(samples.map(sample => sample.content()))
+}
+
+fn system_files(conf: Sample) -> List<Text> {
+  ["os/big={Sample.a.content()}", "os/conf={conf.content()}"]
+}
+
+// Returns the layers that the two setups then have.
+fn publish_samples(conf: Sample) -> List<Text> {
+  (d, e) = (Sample.d.content(), Sample.e.content())
+  _ = upload("art", system_files(conf) + ["paint={d}"])
+  _ = upload("math", system_files(conf) + ["graph={e}", "demo={d}"])
+  expect publish(["art", "math"]).status() == 200
+  fetched_ids(visit(["art", "math"], []))
+}
+
+test "a top-up has each content once, in the order of their hashes" {
+  with_server(() => {
+    ids = publish_samples(:b)
+    whole = top_up(ids, [])
+    expect has_just(whole, [:d, :e, :a, :b])
+    expect whole.bytes().size == 1_006_080 and whole.header("content-length") == "1006080"
+    expect top_up(ids + ids, ["0".repeat(64)]).bytes() == whole.bytes()
+
+    without_held = json.object().put("layers", ids).finish()
+    expect staff().post("/top-ups", without_held).bytes() == whole.bytes()
+  })
+}
+
+test "a top-up goes on after any hash" {
+  with_server(() => {
+    ids = publish_samples(:b)
+    for after in [hash_of(Sample.e.content()), "8".repeat(64)] {
+      rest = top_up(ids, [], after)
+      expect has_just(rest, [:a, :b]) and rest.bytes().size == 1_003_520
+    }
+
+    expect top_up(ids, [], hash_of(Sample.b.content())).bytes() == List.filled(1024, u8(0))
+  })
+}
+
+test "a top-up leaves out what's held, under whatever path" {
+  with_server(() => {
+    held = publish_samples(:b)
+    ids = publish_samples(:c)
+    expect has_just(top_up(ids, held), [:c]) and top_up(ids, held).bytes().size == 3_584
+    expect has_just(top_up(ids, [layer_id(["paint={Sample.d.content()}"])]), [:c, :e, :a])
+    expect has_just(top_up(ids, ids), []) and has_just(top_up([], held), [])
+  })
+}
+
+test "a top-up is refused for its first unknown layer, or a bad hash" {
+  with_server(() => {
+    ids = publish_samples(:b)
+    unknown: List<Text> = ["f".repeat(64), "0".repeat(64)]
+    for sent in [unknown, unknown.reversed()] {
+      refused = top_up(ids + sent, sent)
+      expect refused.status() == 404 and refused.text_at("field") == sent[0]
+    }
+
+    expect top_up(ids, [], "zz").status() == 400
+  })
+}
+
+test "a top-up with a damaged content gets 500, or breaks off if it has begun" {
+  with_server(() => {
+    contents = ["x".repeat(400 * 512), "y".repeat(400 * 512)]
+    _ = upload("art", ["a=tea"])
+    _ = upload("math", ["a={contents[0]}", "b={contents[1]}"])
+    _ = publish(["art", "math"])
+    intact = top_up(layers_of("math"), []).bytes()
+
+    for damage in Damage.all {
+      damage_content("tea", damage)
+      expect top_up(layers_of("art"), []).status() == 500
+      _ = put_content(staff(), "tea")
+    }
+
+    // The download has begun by the time that it gets to the second of them.
+    last = contents.max_by(content => hash_of(content)) else panic("there are two")
+    for damage in Damage.all {
+      damage_content(last, damage)
+      broken = top_up(layers_of("math"), [])
+      expect broken.end is :truncated and broken.bytes().size < intact.size
+
+      _ = put_content(staff(), last)
+      expect top_up(layers_of("math"), []).bytes() == intact
     }
   })
 }

@@ -111,6 +111,10 @@ pub spec fn State.is_labeled_right(self, id: Digest, layer: Layer) -> Bool {
       == @files_of(layer.files).sum(file => archive.size_of(file)) + archive.end_marker.size
 }
 
+pub fn State.content(self, sha256: Digest) -> Content {
+  @contents.get(sha256) else panic("a file's content is stored")
+}
+
 pub fn State.file(self, id: FileId) -> File {
   @files.get(id) else panic("a file that has a number is never removed")
 }
