@@ -52,7 +52,7 @@ Then, as a technician, fetch and unpack one of them:
 
 | For technicians and staff | Body | Reply |
 |-|-|-|
-| `POST /visits` | `{"setups": [name], "held": [id]}` | Each of the `setups` with its layers, the layers to `fetch`, `fetch_bytes`, and the held layers that are `spare` |
+| `POST /visits` | `{"setups": [name], "held": [id]}`, and optionally `top_up` | Each of the `setups` with its layers, the layers to `fetch`, `fetch_bytes`, and the held layers that are `spare` |
 | `POST /top-ups` | `{"layers": [id], "held": [id]}`, and optionally `after` | An archive of the contents that are in `layers` and not in `held` |
 | `GET /setups/:name` | | `name`, `uploaded_version`, `published_version` and `layers` |
 | `GET /setups?from=&limit=` | | `layer_limit`, a page of `setups`, and `next`, to pass as `from` |
@@ -65,7 +65,9 @@ A refusal is `{"error", "message"}`, with a `field` if it's about one input, set
 
 A top-up has each content once, named by its SHA-256, in ascending order. To go on with a broken
 one, pass the last hash that arrived whole as `after`. An unknown id in `held` is ignored, and the
-first in `layers` gets 404.
+first in `layers` gets 404. A visit with `"top_up": true` also gives `top_up_bytes`, the length of
+the top-up for its `fetch` and `held`, and `sources`, the held layers that share a content with
+`fetch`. A source may be spare too, so keep it until the new layers are rebuilt.
 
 ## How layers are chosen
 

@@ -723,3 +723,82 @@ test "a top-up with a damaged content gets 500, or breaks off if it has begun" {
     }
   })
 }
+
+fn top_up_visit(names: [Text], held: [Text]) -> Reply {
+  body = json.object().put("setups", names).put("held", held).put("top_up", true).finish()
+  technician().post("/visits", body)
+}
+
+test "a visit gives its top-up's length and sources, only if it's asked to" {
+  with_server(() => {
+    names: List<Text> = ["art", "math"]
+    first_layers = publish_samples(:b)
+    new = top_up_visit(names, [])
+    expect new.int_at("fetch.size") == 3 and new.int_at("fetch_bytes") == 1_009_664
+    expect new.int_at("top_up_bytes") == 1_006_080 and new.json_at("sources") == "[]"
+    expect visit(names, []).body == new.body.replace(`,"top_up_bytes":1006080,"sources":[]`, "")
+
+    second_layers = publish_samples(:c)
+    changed = top_up_visit(names, first_layers)
+    old_system = json.encode([layer_id(system_files(:b))])
+    expect changed.int_at("fetch_bytes") == 1_005_568 and changed.int_at("top_up_bytes") == 3_584
+    expect changed.json_at("sources") == old_system and changed.json_at("spare") == old_system
+    expect has_just(top_up(fetched_ids(changed), first_layers), [:c])
+
+    d = Sample.d.content()
+    _ = upload("art", system_files(:c) + ["bin/paint={d}"])
+    _ = publish(["art"])
+    moved = top_up_visit(names, second_layers)
+    paint = layer_id(["paint={d}"])
+    demo = layer_id(["demo={d}", "graph={Sample.e.content()}"])
+    expect second_layers.size == 4
+    expect moved.int_at("fetch_bytes") == 2_560 and moved.int_at("top_up_bytes") == 1_024
+    expect moved.json_at("sources") == json.encode([paint, demo].sorted())
+    expect moved.json_at("spare") == json.encode([paint])
+  })
+}
+
+// The contents in these layers' own downloads, with any repeats.
+fn contents_of(ids: [Text]) -> List<Text> {
+  ids.flat_map(id => download(id).map(file => Text(content_of(file))))
+}
+
+// Each byte is a file, at one of four paths and with one of eight contents, of which one is empty.
+fn files_from_bytes(bytes: [u8; 4]) -> List<Text> {
+  List.filled_by(4, i => "f{i}={"x".repeat(200 * Int(bytes[i] % 8))}")
+}
+
+type Picks = List<u8> where it.size <= 6
+
+test "a top-up is what the layers' own downloads say is lacking" (
+  versions: [[u8; 4]; 4],
+  picks: Picks,
+) {
+  set_time_limit(120s)
+  with_server(() => {
+    names: List<Text> = ["art", "math"]
+    var known = List<Text>()
+    for round in 0..2 {
+      for i, name in names { _ = upload(name, files_from_bytes(versions[2 * round + i])) }
+      _ = publish(names)
+      known.append(fetched_ids(visit(names, [])))
+    }
+
+    held = picks.map(pick => known[pick % known.size])
+    held_with_unknown = held + [hash_of("some other store's layer")]
+    visited = top_up_visit(names, held_with_unknown)
+    fetch = fetched_ids(visited)
+    (needed, have) = (contents_of(fetch), contents_of(held))
+    lacking = named_by_hash(Set.of(needed.filter(content => not have.has(content))).keys()).sorted()
+    sent = top_up(fetch, held_with_unknown).bytes()
+    expect unpack(sent) == lacking and sent.size == visited.int_at("top_up_bytes")
+
+    sources = held.filter(id => contents_of([id]).any(content => needed.has(content)))
+    expect visited.json_at("sources") == json.encode(Set.of(sources).keys().sorted())
+    expect top_up(fetch, sources).bytes() == sent
+
+    for i, file in lacking {
+      expect unpack(top_up(fetch, held, file.cut('=').0).bytes()) == lacking[i + 1..]
+    }
+  })
+}

@@ -43,6 +43,18 @@ pub fn plan(state: State, wanted: Wanted) -> TopUp {
   TopUp { files, bytes: files.sum(file => archive.entry_size(file)) + archive.end_marker.size }
 }
 
+// Returns the held layers that have a content of the needed ones, once each and in order.
+pub fn sources(state: State, needed: [Digest], held: [Digest]) -> List<Digest> {
+  contents = contents_in(state, needed)
+  useful = files_in(state, held).filter(file => contents.has(state.file(file).sha256))
+
+  var ids = held.sorted()
+  ids.dedup()
+  ids.filter(
+    id => state.layers.get(id) is some(layer) and layer.files.any(file => useful.has(file))
+  )
+}
+
 fn contents_in(state: State, ids: [Digest]) -> Set<Digest> {
   var found = Set<Digest>()
   for file in files_in(state, ids) { found.add(state.file(file).sha256) }

@@ -5,26 +5,30 @@ import server/http { Request, SignedIn }
 import server/verbs { Verbs }
 import ./digest { Digest }
 import ./state { database, SetupName, State }
+import ./top_ups { Wanted }
 
 // It's a POST because the lists can be too long for an address. It saves nothing.
 pub fn add_routes(edit router: http.Router<Text>) {
   // The body has room for twice the 100,000 layers that a visit can need.
-  large = http.Options { max_body: 16 << 20, cpu: 10s }
+  large = http.Options { max_body: 16 << 20, memory: 4 << 30, cpu: 10s }
   router.with(large, group => group.read("POST /visits", show))
 }
 
 type SetupNames = List<SetupName> where it.size <= 1_000, "may name at most 1,000 setups"
-data Visit is Json { setups: SetupNames, held: List<Digest> = [] }
+data Visit is Json { setups: SetupNames, held: List<Digest> = [], top_up: Bool = false }
 
 data NeededSetup { name: SetupName, version: Digest, layers: List<Digest> }
 data Download { id: Digest, bytes: Size }
 
 // `spare` is the held layers that this visit doesn't need, which the technician can leave behind.
+// The last two fields are only there if the visit asks about a top-up.
 data FetchList is Json {
   setups: List<NeededSetup>,
   fetch: List<Download>,
   fetch_bytes: Int,
   spare: List<Digest>,
+  top_up_bytes: Size? = none,
+  sources: List<Digest>? = none,
 }
 
 fn show(_: SignedIn<Text>, request: Request, visit: Visit) -> FetchList {
@@ -94,9 +98,16 @@ fn fetch_list(state: State, visit: Visit) -> FetchList {
 
   setups = visit.setups.map(name => needed_setup(state, name))
   needed = setups.flat_map(setup => setup.layers)
-  fetch = difference(needed, visit.held).map(id => Download { id, bytes: state.layer(id).bytes })
+  lacking = difference(needed, visit.held)
+  fetch = lacking.map(id => Download { id, bytes: state.layer(id).bytes })
   fetch_bytes = fetch.sum(download => download.bytes)
-  FetchList { setups, fetch, fetch_bytes, spare: difference(visit.held, needed) }
+  var list = FetchList { setups, fetch, fetch_bytes, spare: difference(visit.held, needed) }
+  if visit.top_up {
+    list.top_up_bytes = top_ups.plan(state, Wanted { layers: lacking, held: visit.held }).bytes
+    list.sources = top_ups.sources(state, lacking, visit.held)
+  }
+
+  list
 }
 
 fn needed_setup(state: State, name: SetupName) -> NeededSetup {

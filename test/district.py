@@ -75,7 +75,7 @@ with Server() as server:
     assert server.visit(setups, held)["fetch_bytes"] < 3_000_000
     held = check_layers(8)
 
-    # Changing one shared file isn't small. The layer that had it is replaced, and no other is.
+    # Changing one shared file replaces the layer that had it, and no other. Only its top-up is small.
     old_file = system[0]
     new_file = (old_file[0], server.put_content(rng.randbytes(2_000)))
     [replaced] = [layer for layer in held if old_file in server.files_of(layer)]
@@ -87,4 +87,5 @@ with Server() as server:
     assert visit["spare"] == [replaced]
     fetched = [file for layer in visit["fetch"] for file in server.files_of(layer["id"])]
     assert sorted(fetched) == sorted([new_file] + system[1:])
+    assert server.visit(setups, held, top_up=True)["top_up_bytes"] == 512 + 2_048 + 1_024
     check_layers(8)

@@ -30,6 +30,11 @@ with Server() as server:
     visit = server.visit(visited, earlier + needed)
     assert visit["fetch"] == [] and visit["spare"] == earlier
 
+    # A top-up takes the longest list to fetch, with as many held layers as fit in a visit's 16 MiB.
+    most_held = [f"{i:064}" for i in range(245_000)]
+    visit = server.visit(visited, most_held, top_up=True)
+    assert len(server.top_up(needed, most_held).read()) == visit["top_up_bytes"] == 2_048
+
     # Lowering the limit takes one publication that names every setup that's over it.
     others = longest_names("other", MAX_PUBLISHED - len(visited + unvisited))
     for name in others:

@@ -52,9 +52,12 @@ class Server:
         print(f"published {len(names)} with {options} in {time.time() - started:.1f} s: {summary}")
         return summary
 
-    def visit(self, names, held=()):
-        body = {"setups": list(names), "held": list(held)}
+    def visit(self, names, held=(), **options):
+        body = {"setups": list(names), "held": list(held), **options}
         return json.load(self.open("POST", "/visits", body, TECHNICIAN))
+
+    def top_up(self, layers, held=()):
+        return self.open("POST", "/top-ups", {"layers": list(layers), "held": list(held)}, TECHNICIAN)
 
     def layers_of(self, name):
         return self.visit([name])["setups"][0]["layers"]
