@@ -1,0 +1,280 @@
+#!/usr/bin/env python3
+"""Fills a folder with some setups' layers, downloading only the contents that it lacks.
+
+    TOKEN=... scripts/top_up.py URL FOLDER SETUP...
+"""
+import hashlib
+import http.client
+import json
+import os
+import re
+import sys
+import urllib.error
+import urllib.request
+from contextlib import contextmanager
+from pathlib import Path
+
+ARCHIVE_NAME = re.compile(r"[0-9a-f]{64}\.tar")
+
+# The working files: the contents that have been downloaded, and the file that's being written.
+ARRIVED, PARTIAL = ".top-up.arrived", ".top-up.partial"
+
+
+class Failure(Exception):
+    pass
+
+
+# The archive format. These have to be the very bytes that src/archive.stet writes.
+
+BLOCK = 512
+END_MARKER = bytes(2 * BLOCK)
+MAX_PLAIN_PATH, MAX_PLAIN_SIZE = 100, (1 << 33) - 1
+
+
+def padding(size):
+    return bytes(-size % BLOCK)
+
+
+def header(path, size):
+    if len(path) <= MAX_PLAIN_PATH and path.isascii() and size <= MAX_PLAIN_SIZE:
+        return plain_header(path, size, b"0")
+    records = pax_record(b"path", path) + pax_record(b"size", b"%d" % size)
+    short_path = path[:MAX_PLAIN_PATH].decode(errors="ignore").encode()  # Only whole characters.
+    return (
+        plain_header(b"PaxHeader", len(records), b"x")
+        + records
+        + padding(len(records))
+        + plain_header(short_path, min(size, MAX_PLAIN_SIZE), b"0")
+    )
+
+
+def pax_record(key, value):
+    rest = b" %s=%s\n" % (key, value)
+    length = len(rest)
+    while len(str(length)) + len(rest) > length:
+        length += 1
+    return b"%d%s" % (length, rest)
+
+
+def plain_header(name, size, kind):
+    before = name.ljust(100, b"\0") + b"%07o\0%07o\0%07o\0%011o\0%011o\0" % (0o644, 0, 0, size, 0)
+    after = kind + bytes(100) + b"ustar\0" + b"00"
+    checksum = sum(before + b" " * 8 + after)
+    return (before + b"%06o\0 " % checksum + after).ljust(BLOCK, b"\0")
+
+
+def read_exactly(stream, size):
+    data = stream.read(size)
+    if len(data) < size:
+        raise Failure("it's cut short")
+    return data
+
+
+def expect(stream, data):
+    if read_exactly(stream, len(data)) != data:
+        raise Failure("its padding is wrong")
+
+
+def read_header(stream):
+    """Returns the next file's path and size, or None at the end marker."""
+    raw = read_exactly(stream, BLOCK)
+    if raw == END_MARKER[:BLOCK]:
+        expect(stream, END_MARKER[BLOCK:])
+        return None
+    if re.fullmatch(rb"[0-7]{11}", raw[124:135]):
+        path, size = raw[:100].rstrip(b"\0"), int(raw[124:135], 8)
+
+        # Damage could give any size here, and real records are shorter than 16 blocks.
+        if raw[156:157] == b"x" and size < 16 * BLOCK:
+            raw += read_exactly(stream, size + len(padding(size)) + BLOCK)
+            if records := re.match(rb"\d+ path=(.*)\n\d+ size=(\d{1,13})\n", raw[BLOCK:]):
+                path, size = records[1], int(records[2])
+        if raw == header(path, size):
+            return path, size
+    raise Failure("a header is wrong")
+
+
+def read_content(stream, size, write=None):
+    """Returns the hash of the next `size` bytes, and passes them to `write` in chunks."""
+    digest = hashlib.sha256()
+    while size:
+        chunk = read_exactly(stream, min(size, 1 << 20))
+        digest.update(chunk)
+        if write:
+            write(chunk)
+        size -= len(chunk)
+    return digest.hexdigest()
+
+
+def listing_line(path, sha256):
+    """A layer's id is the hash of these lines."""
+    return b"%s  %s\n" % (sha256.encode(), path)
+
+
+class Store:
+    def __init__(self, url, token):
+        self.url, self.token = url.rstrip("/"), token
+        self.known_files = {}
+
+    def open(self, route, body=None):
+        headers = {"Authorization": "Bearer " + self.token}
+        if body is not None:
+            body = json.dumps(body, separators=(",", ":")).encode()
+            headers["Content-Type"] = "application/json"
+        return urllib.request.urlopen(urllib.request.Request(self.url + route, body, headers), timeout=300)
+
+    def visit(self, setups, held):
+        with self.open("/visits", {"setups": setups, "held": sorted(held), "top_up": True}) as reply:
+            return reply.read()
+
+    def files_of(self, layer):
+        """Returns each file's path, hash and size."""
+        with self.open(f"/layers/{layer}") as reply:
+            files = [(file["path"].encode(), file["sha256"], file["size"]) for file in json.load(reply)["files"]]
+        if hashlib.sha256(b"".join(listing_line(path, sha256) for path, sha256, _ in files)).hexdigest() != layer:
+            raise Failure(f"the store's list of files for layer {layer} doesn't match that id")
+
+        # Layers can have most of their files in common, so memory keeps one copy of each.
+        return [self.known_files.setdefault(file, file) for file in files]
+
+
+class Download:
+    """A reply that counts the bytes that are read from it."""
+
+    def __init__(self, reply):
+        self.reply, self.size = reply, 0
+
+    def read(self, size):
+        data = self.reply.read(size)
+        self.size += len(data)
+        return data
+
+
+class Folder:
+    def __init__(self, path):
+        self.path = path
+        self.places = {}  # For each content that has been checked, the file that has it and its offset.
+
+    def archive(self, layer):
+        return self.path / f"{layer}.tar"
+
+    def layers(self):
+        return {file.stem for file in self.path.iterdir() if ARCHIVE_NAME.fullmatch(file.name) and file.is_file()}
+
+    def check(self, layer):
+        """Fails unless every byte of the archive is right, which its id is enough to tell."""
+        archive, listing, places = self.archive(layer), hashlib.sha256(), {}
+        with archive.open("rb") as file:
+            while entry := read_header(file):
+                path, size = entry
+                offset = file.tell()
+                sha256 = read_content(file, size)
+                expect(file, padding(size))
+                listing.update(listing_line(path, sha256))
+                places[sha256] = archive, offset
+            if file.read(1):
+                raise Failure("it goes on past its end")
+        if listing.hexdigest() != layer:
+            raise Failure("its files don't match its id")
+        self.places.update(places)
+
+    @contextmanager
+    def saving(self, target):
+        """Gives a file to write, which gets the target's name only once all of it is on the disk."""
+        partial = self.path / PARTIAL
+        try:
+            with partial.open("wb") as file:
+                yield file
+                file.flush()
+                os.fsync(file.fileno())
+            partial.replace(target)
+        finally:
+            partial.unlink(missing_ok=True)
+
+    def rebuild(self, layer, files, length):
+        with self.saving(self.archive(layer)) as archive:
+            for path, sha256, size in files:
+                archive.write(header(path, size))
+                source, offset = self.places[sha256]
+                with source.open("rb") as file:
+                    file.seek(offset)
+                    if read_content(file, size, archive.write) != sha256:
+                        raise Failure(f"{source} changed while it was in use")
+                archive.write(padding(size))
+            archive.write(END_MARKER)
+            if archive.tell() != length:
+                raise Failure(f"layer {layer} isn't the size that the store gave")
+
+
+def needed_by(visit):
+    return {layer for setup in visit["setups"] for layer in setup["layers"]}
+
+
+def plan_visit(store, folder, setups):
+    """Returns the reply to a visit that relies only on archives that have been checked."""
+    held, sound = folder.layers(), set()
+    while True:
+        reply = store.visit(setups, held)
+        visit, damaged = json.loads(reply), set()
+        for layer in sorted((needed_by(visit) | set(visit["sources"])) & (held - sound)):
+            try:
+                folder.check(layer)
+                sound.add(layer)
+            except (Failure, OSError) as reason:
+                print(f"{folder.archive(layer)} is damaged, so it counts as not held: {reason}", file=sys.stderr)
+                damaged.add(layer)
+        if not damaged:
+            return reply
+
+        # Without those there may be more to fetch, and so other sources to check.
+        held -= damaged
+
+
+def download(store, folder, files, sources):
+    """Gets the contents that the folder lacks for these layers' files. Returns how many bytes it took."""
+    lacking = sorted({sha256 for listed in files.values() for _, sha256, _ in listed} - folder.places.keys())
+    if not lacking:
+        return 0
+
+    arrived = folder.path / ARRIVED
+    with store.open("/top-ups", {"layers": list(files), "held": sources}) as reply, arrived.open("wb") as file:
+        top_up = Download(reply)
+        try:
+            for sha256 in lacking:
+                name, size = read_header(top_up) or (None, 0)
+                offset = file.tell()
+                if name != sha256.encode() or read_content(top_up, size, file.write) != sha256:
+                    raise Failure(f"the content {sha256} is missing or damaged")
+                folder.places[sha256] = arrived, offset
+                expect(top_up, padding(size))
+            expect(top_up, END_MARKER)
+        except Failure as reason:
+            raise Failure(f"the top-up failed after {top_up.size} bytes: {reason}")
+    return top_up.size
+
+
+def main(url, path, *setups):
+    store, folder = Store(url, os.environ["TOKEN"]), Folder(Path(path))
+    folder.path.mkdir(parents=True, exist_ok=True)
+    reply = plan_visit(store, folder, setups)
+    visit = json.loads(reply)
+    files = {layer["id"]: store.files_of(layer["id"]) for layer in visit["fetch"]}
+    downloaded = download(store, folder, files, visit["sources"])
+    for layer in visit["fetch"]:
+        folder.rebuild(layer["id"], files[layer["id"]], layer["bytes"])
+
+    (folder.path / ARRIVED).unlink(missing_ok=True)
+    with folder.saving(folder.path / "visit.json") as file:
+        file.write(reply)
+    print(f"Downloaded {downloaded} bytes of top-up.")
+
+
+if __name__ == "__main__":
+    if len(sys.argv) < 4 or "TOKEN" not in os.environ:
+        sys.exit(__doc__)
+    try:
+        main(*sys.argv[1:])
+    except urllib.error.HTTPError as refusal:
+        sys.exit(f"{refusal.code} {refusal.read().decode(errors='replace')}")
+    except (Failure, OSError, ValueError, http.client.HTTPException) as reason:
+        sys.exit(f"Failed: {reason}")

@@ -1,0 +1,82 @@
+"""Runs scripts/top_up.py, and looks at the folders that it fills."""
+import hashlib
+import json
+import os
+import re
+import subprocess
+import sys
+from pathlib import Path
+
+from .server import TECHNICIAN
+
+SCRIPT = Path(__file__).resolve().parents[2] / "scripts" / "top_up.py"
+
+# Their hashes are in the order C, D, E, A, B.
+A, B, C, D, E = b"a" * 1_000_000, b"b" * 1_000, b"c" * 2_000, b"d" * 600, b"e" * 100
+
+
+def publish(server, **setups):
+    """Each setup is a dict of paths and their bytes."""
+    for name, files in setups.items():
+        server.put_setup(name, [(path, server.put_content(content)) for path, content in files.items()])
+    server.publish(setups)
+
+
+def samples(conf, paint="paint"):
+    system = {"os/big": A, "os/conf": conf}
+    return {"art": system | {paint: D}, "math": system | {"graph": E, "demo": D}}
+
+
+def start(folder, *words, url=None, token=TECHNICIAN, **options):
+    command = [sys.executable, SCRIPT, url or os.environ["URL"], folder, *words]
+    pipes = {"stdout": subprocess.PIPE, "stderr": subprocess.PIPE, "text": True}
+    return subprocess.Popen(command, env=os.environ | {"TOKEN": token}, **pipes, **options)
+
+
+def succeeds(folder, *words, damaged=(), **options):
+    """Returns how many bytes it says it downloaded. It has to report just the `damaged` layers."""
+    process = start(folder, *words, **options)
+    printed, errors = process.communicate()
+    assert process.returncode == 0, errors
+    assert sorted(Path(line.split()[0]).stem for line in errors.splitlines()) == sorted(damaged), errors
+    return int(re.fullmatch(r"Downloaded (\d+) bytes of top-up.\n", printed)[1])
+
+
+def fails(folder, *words, **options):
+    """Returns the reason that it gave."""
+    process = start(folder, *words, **options)
+    printed, errors = process.communicate()
+    assert process.returncode == 1 and not printed and "Traceback" not in errors, errors
+    return errors
+
+
+def snapshot(folder, pattern="*"):
+    """This differs if a file has been written again, even with the same bytes."""
+    files = Path(folder).glob(pattern)
+    return {file.name: (file.read_bytes(), file.stat().st_ino, file.stat().st_mtime_ns) for file in files}
+
+
+def is_sound(server, archive):
+    with archive.open("rb") as file:
+        ours, theirs = (hashlib.file_digest(stream, "sha256") for stream in (file, server.download(archive.stem)))
+    return ours.digest() == theirs.digest()
+
+
+def check_folder(server, folder, names, others=()):
+    """The folder has these setups' visit and archives, the `others`, and nothing else."""
+    visit = server.visit(names)
+    archives = [f"{layer['id']}.tar" for layer in visit["fetch"]]
+    assert sorted(os.listdir(folder)) == sorted([*archives, "visit.json", *others]), os.listdir(folder)
+    assert json.loads(Path(folder, "visit.json").read_bytes())["setups"] == visit["setups"]
+    assert all(is_sound(server, Path(folder, archive)) for archive in archives)
+
+
+def layer_with(folder, content):
+    [archive] = [archive for archive in Path(folder).glob("*.tar") if content in archive.read_bytes()]
+    return archive.stem
+
+
+def flip(path, at):
+    data = bytearray(path.read_bytes())
+    data[at] ^= 1
+    path.write_bytes(data)

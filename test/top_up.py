@@ -1,0 +1,102 @@
+#!/usr/bin/env python3
+"""Checks what scripts/top_up.py downloads, and that it rebuilds the store's archives exactly."""
+import json
+import shutil
+import sys
+from pathlib import Path
+
+sys.dont_write_bytecode = True
+from support.command import B, C, check_folder, fails, flip, layer_with, publish, samples, snapshot, succeeds
+from support.server import Server
+
+BOTH = ["art", "math"]
+
+
+def updates(server):
+    publish(server, **samples(B))
+    assert succeeds("new/bag", *BOTH) == 1_006_080
+    check_folder(server, "new/bag", BOTH)
+    assert json.loads(Path("new/bag/visit.json").read_bytes()) == server.visit(BOTH, top_up=True)
+    bag = shutil.move("new/bag", "bag")
+    archives = snapshot(bag, "*.tar")
+    assert succeeds(bag, *BOTH) == 0
+    assert len(archives) == 3 and snapshot(bag, "*.tar") == archives
+    old_system = layer_with(bag, B)
+    shutil.copytree(bag, "copy")
+
+    publish(server, **samples(C))
+    Path(bag, "notes.txt").write_text("mine")
+    before = snapshot(bag)
+    assert "nope" in fails(bag, "art", "nope")
+    assert "401" in fails(bag, *BOTH, token="a-token-that-nobody-issued")
+    assert "refused" in fails(bag, *BOTH, url="http://127.0.0.1:1")
+    assert snapshot(bag) == before
+    assert succeeds(bag, *BOTH) == 3_584
+    check_folder(server, bag, BOTH, ["notes.txt", f"{old_system}.tar"])
+
+    # Nothing is taken from a source that has one wrong bit in A.
+    held = [Path(name).stem for name in archives if old_system not in name]
+    flip(Path("copy", f"{old_system}.tar"), 500_000)
+    assert succeeds("copy", *BOTH, damaged=[old_system]) == 1_004_544
+    check_folder(server, "copy", BOTH, [f"{old_system}.tar"])
+    assert json.loads(Path("copy/visit.json").read_bytes()) == server.visit(BOTH, held, top_up=True)
+
+    # A file that has only moved isn't downloaded.
+    spare = [f"{layer}.tar" for layer in server.layers_of("art") if layer not in server.layers_of("math")]
+    publish(server, art=samples(C, paint="bin/paint")["art"])
+    assert succeeds(bag, *BOTH) == 0
+    check_folder(server, bag, BOTH, ["notes.txt", f"{old_system}.tar", *spare])
+
+
+def awkward_files(server):
+    # These cross each length at which a header changes, and are cut at each place in a character.
+    paths = ["p" * length for length in [*range(85, 105), *range(465, 515), *range(985, 1_000), 4_096]]
+    paths += ["q" * length + "😀" for length in range(85, 102)]
+    paths += ["é", "a b=c ", " 9 size=1", "Readme", "README", "CON", "a.b", "a/b", "\u2028", "\uffff", "😀"]
+    files = {path: b"x" * [0, 1, 511, 512, 513][i % 5] for i, path in enumerate(paths)}
+    publish(server, awkward=files, blank={})
+    assert succeeds("awkward", "awkward", "blank") == server.visit(["awkward"], top_up=True)["top_up_bytes"]
+    check_folder(server, "awkward", ["awkward", "blank"])
+
+    # They're all found again in the old archive.
+    [old] = server.layers_of("awkward")
+    publish(server, awkward={f"moved/{i}": content for i, content in enumerate(files.values())})
+    assert succeeds("awkward", "awkward") == 0
+    check_folder(server, "awkward", ["awkward"], [f"{old}.tar"])
+
+    assert succeeds("blank", "blank") == 0
+    check_folder(server, "blank", ["blank"])
+
+
+def damaged_archives(server):
+    publish(server, small={"plain": b"tea", "é": b"milk"}, other={"plain": b"coffee"})
+    succeeds("small", "small")
+    [layer] = server.layers_of("small")
+    archive = Path("small", f"{layer}.tar")
+    intact = archive.read_bytes()
+
+    # A bit in each part of both entries and of the end marker, and then whole archives that are wrong.
+    places = [0, 100, 124, 134, 150, 156, 511, 512, 515, 1_024 + 124, 1_024 + 156, 1_536, 1_543, 2_000]
+    places += [2_048, 2_048 + 124, 2_560, 3_071, 3_072, 4_095]
+    wrong = [intact[:at] + bytes([intact[at] ^ 1]) + intact[at + 1 :] for at in places]
+    wrong += [b"", intact[:-1], intact[:-1_024], intact + b"\0", intact[1_024:], bytes(len(intact))]
+    wrong += [server.download(server.layers_of("other")[0]).read()]
+    for data in wrong:
+        archive.write_bytes(data)
+        assert succeeds("small", "small", damaged=[layer]) == 3_072
+        check_folder(server, "small", ["small"])
+
+    # A spare archive becomes a source only once the needed one is found damaged, and is checked then.
+    publish(server, small={"moved": b"tea"})
+    succeeds("small", "small")
+    [moved] = server.layers_of("small")
+    flip(archive, 512)
+    assert succeeds("small", "small") == 0
+    flip(Path("small", f"{moved}.tar"), 512)
+    assert succeeds("small", "small", damaged=[moved, layer]) == 2_048
+    check_folder(server, "small", ["small"], [archive.name])
+
+
+with Server() as server:
+    for scene in [updates, awkward_files, damaged_archives]:
+        scene(server)
