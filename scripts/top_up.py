@@ -11,13 +11,16 @@ import re
 import sys
 import urllib.error
 import urllib.request
-from contextlib import contextmanager
+from collections import deque
+from contextlib import contextmanager, suppress
 from pathlib import Path
 
 ARCHIVE_NAME = re.compile(r"[0-9a-f]{64}\.tar")
 
-# The working files: the contents that have been downloaded, and the file that's being written.
-ARRIVED, PARTIAL = ".top-up.arrived", ".top-up.partial"
+# The working files.
+ARRIVED = ".top-up.arrived"  # Each downloaded content after its header, with no padding.
+BEGUN = ".top-up.begun"  # The ids of the layers that those were downloaded for.
+PARTIAL = ".top-up.partial"  # The file that's being saved.
 
 
 class Failure(Exception):
@@ -178,6 +181,44 @@ class Folder:
             raise Failure("its files don't match its id")
         self.places.update(places)
 
+    def recover(self):
+        """Returns the contents that arrived whole in earlier runs, and drops whatever follows the last."""
+        arrived, found, end = self.path / ARRIVED, set(), 0
+        with arrived.open("a+b") as file:
+            file.seek(0)
+            with suppress(Failure):
+                while entry := read_header(file):
+                    name, size = entry
+                    offset = file.tell()
+                    sha256 = read_content(file, size)
+                    if name == sha256.encode():
+                        self.places[sha256], end = (arrived, offset), file.tell()
+                        found.add(sha256)
+            file.truncate(end)
+        return found
+
+    def receive(self, top_up, missing):
+        """Keeps a top-up's contents for as long as each is the next of `missing`, and takes them off it."""
+        arrived = self.path / ARRIVED
+        with arrived.open("ab") as file:
+            while (entry := read_header(top_up)) and missing and entry[0] == missing[0].encode():
+                name, size = entry
+                file.write(header(name, size))
+                offset = file.tell()
+                if read_content(top_up, size, file.write) != missing[0]:
+                    raise Failure(f"the content {missing[0]} arrived damaged")
+                file.flush()  # So that it outlasts a kill.
+                self.places[missing.popleft()] = arrived, offset
+                expect(top_up, padding(size))
+
+    def begin(self, layers):
+        """Records that these layers' downloads have begun, and returns those that earlier runs began."""
+        begun = self.path / BEGUN
+        earlier = set(re.findall("[0-9a-f]{64}", begun.read_text("latin-1"))) if begun.exists() else set()
+        with self.saving(begun) as file:
+            file.write("\n".join(earlier | set(layers)).encode())
+        return earlier
+
     @contextmanager
     def saving(self, target):
         """Gives a file to write, which gets the target's name only once all of it is on the disk."""
@@ -230,27 +271,57 @@ def plan_visit(store, folder, setups):
         held -= damaged
 
 
+def how_far(store, begun, arrived, missing):
+    """Returns the layers of `begun` that lack nothing before their last arrived content, each with that one."""
+    reached = {}
+    for layer in begun:
+        try:
+            contents = {sha256 for _, sha256, _ in store.files_of(layer)}
+        except urllib.error.HTTPError as refusal:
+            if refusal.code != 404:
+                raise
+            continue  # It was begun with another store.
+        last = max(contents & arrived, default="")
+        if all(sha256 > last for sha256 in contents & missing):
+            reached[layer] = last
+    return reached
+
+
 def download(store, folder, files, sources):
-    """Gets the contents that the folder lacks for these layers' files. Returns how many bytes it took."""
-    lacking = sorted({sha256 for listed in files.values() for _, sha256, _ in listed} - folder.places.keys())
-    if not lacking:
+    """Gets the contents that the folder lacks for these layers' files. Returns how many bytes it took.
+
+    Going on after a break is usually one top-up, with `after`. But if the setups have changed since,
+    missing contents lie among those that have arrived, and a request can't list which. So it calls
+    each layer that was begun held, as far as that layer got. If a top-up still comes to a content
+    that has arrived, it's dropped there, and another is asked for after it.
+    """
+    lacking = {sha256 for listed in files.values() for _, sha256, _ in listed} - folder.places.keys()
+    arrived = folder.recover() & lacking
+    missing = deque(sorted(lacking - arrived))
+    if not missing:
         return 0
 
-    arrived = folder.path / ARRIVED
-    with store.open("/top-ups", {"layers": list(files), "held": sources}) as reply, arrived.open("wb") as file:
-        top_up = Download(reply)
-        try:
-            for sha256 in lacking:
-                name, size = read_header(top_up) or (None, 0)
-                offset = file.tell()
-                if name != sha256.encode() or read_content(top_up, size, file.write) != sha256:
-                    raise Failure(f"the content {sha256} is missing or damaged")
-                folder.places[sha256] = arrived, offset
-                expect(top_up, padding(size))
-            expect(top_up, END_MARKER)
-        except Failure as reason:
-            raise Failure(f"the top-up failed after {top_up.size} bytes: {reason}")
-    return top_up.size
+    begun = folder.begin(files)
+    is_mixed = max(arrived, default="") > missing[0]
+    reached = how_far(store, begun, arrived, set(missing)) if is_mixed else {}
+    downloaded = 0
+    while missing:
+        first = missing[0]
+        wanted = {
+            "layers": list(files),
+            "held": sources + [layer for layer, last in reached.items() if last > first],
+            "after": max((sha256 for sha256 in lacking if sha256 < first), default=None),
+        }
+        with store.open("/top-ups", wanted) as reply:
+            top_up = Download(reply)
+            try:
+                folder.receive(top_up, missing)
+            except Failure as reason:
+                raise Failure(f"the top-up stopped after {downloaded + top_up.size} bytes: {reason}")
+        if first not in folder.places:
+            raise Failure(f"the top-up lacks the content {first}")
+        downloaded += top_up.size
+    return downloaded
 
 
 def main(url, path, *setups):
@@ -263,7 +334,8 @@ def main(url, path, *setups):
     for layer in visit["fetch"]:
         folder.rebuild(layer["id"], files[layer["id"]], layer["bytes"])
 
-    (folder.path / ARRIVED).unlink(missing_ok=True)
+    for name in [ARRIVED, BEGUN]:
+        (folder.path / name).unlink(missing_ok=True)
     with folder.saving(folder.path / "visit.json") as file:
         file.write(reply)
     print(f"Downloaded {downloaded} bytes of top-up.")

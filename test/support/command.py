@@ -18,7 +18,8 @@ A, B, C, D, E = b"a" * 1_000_000, b"b" * 1_000, b"c" * 2_000, b"d" * 600, b"e" *
 def publish(server, **setups):
     """Each setup is a dict of paths and their bytes."""
     for name, files in setups.items():
-        server.put_setup(name, [(path, server.put_content(content)) for path, content in files.items()])
+        hashes = {content: server.put_content(content) for content in set(files.values())}
+        server.put_setup(name, [(path, hashes[content]) for path, content in files.items()])
     server.publish(setups)
 
 

@@ -1,0 +1,157 @@
+#!/usr/bin/env python3
+"""Breaks runs of scripts/top_up.py, and checks what they leave and what the next run downloads."""
+import hashlib
+import resource
+import shutil
+import sys
+import time
+from contextlib import chdir, suppress
+from pathlib import Path
+
+sys.dont_write_bytecode = True
+from support.command import A, B, C, E, check_folder, fails, flip, is_sound, layer_with, publish
+from support.command import samples, snapshot, start, succeeds
+from support.proxy import Proxy
+from support.server import Server
+
+BOTH = ["art", "math"]
+
+
+def cut(folder, names, limit):
+    with Proxy(limit) as proxy:
+        assert "cut short" in fails(folder, *names, url=proxy.url)
+
+
+def in_order(contents):
+    return sorted(contents, key=lambda content: hashlib.sha256(content).hexdigest())
+
+
+def cut_connections(server):
+    publish(server, **samples(C))
+
+    # C's bytes end at 2,512, D's at 3,672, E's at 4,708 and A's at 1,005,632.
+    rests = {0: 1_007_104, 2_511: 1_007_104, 2_512: 1_004_544, 3_000: 1_004_544, 4_708: 1_001_984}
+    rests |= {500_000: 1_001_984, 1_005_631: 1_001_984, 1_005_632: 0, 1_007_103: 0}
+    for limit, rest in rests.items():
+        cut(f"cut{limit}", BOTH, limit)
+        assert not snapshot(f"cut{limit}", "[!.]*")
+        assert succeeds(f"cut{limit}", *BOTH) == rest
+        check_folder(server, f"cut{limit}", BOTH)
+
+    for limit in [2_600, 1_600, 1_100]:
+        cut("often", BOTH, limit)
+    assert succeeds("often", *BOTH) == 1_001_984
+    check_folder(server, "often", BOTH)
+
+
+def killed_download(server):
+    publish(server, **samples(C))
+    with Proxy(4_708, stalls=True) as proxy:
+        process = start("killed", *BOTH, url=proxy.url)
+        deadline = time.time() + 60
+        while not (proxy.has_stalled.is_set() and any(E in file[0] for file in snapshot("killed").values())):
+            assert time.time() < deadline
+            time.sleep(0.01)
+        process.kill()
+        process.communicate()
+    assert not snapshot("killed", "[!.]*")
+    shutil.copytree("killed", "rotten")
+    assert succeeds("killed", *BOTH) == 1_001_984
+    check_folder(server, "killed", BOTH)
+
+    # If C is damaged meanwhile, it's downloaded again.
+    flip(Path("rotten", ".top-up.arrived"), 1_000)
+    assert succeeds("rotten", *BOTH) == 1_004_544
+    check_folder(server, "rotten", BOTH)
+
+
+def changes_between_runs(server):
+    # Each of these takes 1,024 bytes of a top-up.
+    base, extra = ({f"{name}/{i}": f"{name} {i}".encode() for i in range(200)} for name in ["base", "extra"])
+    publish(server, base=base, extra=extra)
+    for folder in ["added", "twice", "switched", "gaps", "updated"]:
+        cut(folder, ["base"], 100 * 1_024)
+    arrived = in_order(base.values())[:100]
+
+    def finish(folder, names, files, arrived):
+        with Proxy() as proxy:
+            downloaded = succeeds(folder, *names, url=proxy.url)
+        check_folder(server, folder, names)
+
+        # The store is never even asked for what has arrived, and each request costs at most an end marker.
+        assert len(proxy.top_ups) <= 2 and not any(set(sent) & set(arrived) for sent in proxy.top_ups)
+        assert 0 < downloaded - 1_024 * len(set(files.values()) - set(arrived)) <= 1_024 * len(proxy.top_ups)
+
+    finish("added", ["base", "extra"], base | extra, arrived)
+    finish("switched", ["extra"], extra, arrived)
+    cut("twice", ["base", "extra"], 20 * 1_024)
+    finish("twice", ["base", "extra"], base | extra, arrived + in_order(extra.values())[:20])
+
+    # With two gaps among a layer's arrived contents, two top-ups are dropped at the header after one.
+    kept = Path("gaps", ".top-up.arrived")
+    for content in [arrived[10], arrived[50]]:
+        name = hashlib.sha256(content).hexdigest().encode()
+        flip(kept, kept.read_bytes().index(name) + 512)
+    assert succeeds("gaps", "base") == 2 * (1_024 + 512) + 100 * 1_024 + 1_024
+    check_folder(server, "gaps", ["base"])
+
+    updated = base | {f"base/{i}": f"new {i}".encode() for i in range(50)}
+    publish(server, base=updated)
+    with Path("updated", ".top-up.begun").open("a") as begun:
+        begun.write("\n" + "0" * 64)  # A layer from another store.
+    finish("updated", ["base"], updated, arrived)
+
+
+def full_disk(server):
+    publish(server, **samples(B))
+    succeeds("full", *BOTH)
+    before, old_system = snapshot("full"), layer_with("full", B)
+    publish(server, **samples(C))
+
+    def limit_files():
+        resource.setrlimit(resource.RLIMIT_FSIZE, (500_000, 500_000))
+
+    assert "too large" in fails("full", *BOTH, preexec_fn=limit_files)
+    assert before.items() <= snapshot("full").items()
+    assert all(is_sound(server, archive) for archive in Path("full").glob("*.tar"))
+    assert succeeds("full", *BOTH) == 0
+    check_folder(server, "full", BOTH, [f"{old_system}.tar"])
+
+
+def killed_rebuild(server):
+    files = {f"copy{i}": A for i in range(100)}
+    publish(server, large=files)
+    succeeds("large", "large")
+    [old] = server.layers_of("large")
+    old_visit = snapshot("large", "visit.json")
+    publish(server, large=files | {"copy0": B})
+
+    # It's killed once it has written part of the new archive.
+    process = start("large", "large")
+    while process.poll() is None:
+        with suppress(FileNotFoundError):
+            if sum(file.stat().st_size > len(A) for file in Path("large").iterdir()) > 1:
+                break
+    process.kill()
+    process.communicate()
+    assert all(is_sound(server, archive) for archive in Path("large").glob("*.tar"))
+    had_finished = all(Path("large", f"{layer}.tar").exists() for layer in server.layers_of("large"))
+    assert had_finished or snapshot("large", "visit.json") == old_visit
+    assert succeeds("large", "large") == 0
+    check_folder(server, "large", ["large"], [f"{old}.tar"])
+
+
+def damaged_store(server):
+    publish(server, **samples(C))
+    flip(Path("data", "contents", hashlib.sha256(A).hexdigest()), 0)
+    assert "the top-up stopped" in fails("unlucky", *BOTH)
+    assert not snapshot("unlucky", "[!.]*")
+    server.put_content(A)
+    assert succeeds("unlucky", *BOTH) == 1_001_984
+    check_folder(server, "unlucky", BOTH)
+
+
+for scene in [cut_connections, killed_download, changes_between_runs, full_disk, killed_rebuild, damaged_store]:
+    Path(scene.__name__).mkdir()
+    with chdir(scene.__name__), Server() as server:
+        scene(server)

@@ -1,0 +1,57 @@
+"""Stands between the command and the store, to break top-ups and to see what's asked for."""
+import io
+import os
+import tarfile
+import threading
+import urllib.error
+import urllib.request
+from contextlib import suppress
+from http.server import BaseHTTPRequestHandler, ThreadingHTTPServer
+
+
+class Proxy(ThreadingHTTPServer):
+    """Passes on only `limit` bytes of top-ups in all. It then hangs up, or if it `stalls`, goes silent."""
+
+    def __init__(self, limit=1 << 60, stalls=False):
+        super().__init__(("127.0.0.1", 0), Handler)
+        self.url, self.limit, self.stalls = f"http://127.0.0.1:{self.server_port}", limit, stalls
+        self.top_ups = []  # The contents in each whole top-up, however much of it was passed on.
+        self.has_stalled, self.is_done = threading.Event(), threading.Event()
+
+    def __enter__(self):
+        threading.Thread(target=self.serve_forever, args=[0.01]).start()
+        return self
+
+    def __exit__(self, *_):
+        self.is_done.set()
+        self.shutdown()
+        self.server_close()
+
+
+class Handler(BaseHTTPRequestHandler):
+    def do_POST(self):
+        proxy, sent = self.server, self.rfile.read(int(self.headers.get("Content-Length", 0)))
+        try:
+            reply = urllib.request.urlopen(urllib.request.Request(os.environ["URL"] + self.path, sent or None, self.headers))
+        except urllib.error.HTTPError as refusal:
+            reply = refusal
+        body = passed = reply.read()
+        if self.path == "/top-ups":
+            with tarfile.open(fileobj=io.BytesIO(body)) as archive:
+                proxy.top_ups.append([archive.extractfile(file).read() for file in archive])
+            passed = body[: proxy.limit]
+            proxy.limit -= len(passed)
+
+        self.send_response(reply.status)
+        self.send_header("Content-Length", len(body))
+        with suppress(ConnectionError):
+            self.end_headers()
+            self.wfile.write(passed)
+        if passed != body and proxy.stalls:
+            proxy.has_stalled.set()
+            proxy.is_done.wait()
+
+    do_GET = do_POST
+
+    def log_message(self, *_):
+        pass
