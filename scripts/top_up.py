@@ -1,7 +1,9 @@
 #!/usr/bin/env python3
 """Fills a folder with some setups' layers, downloading only the contents that it lacks.
 
-    TOKEN=... scripts/top_up.py URL FOLDER SETUP...
+    TOKEN=... scripts/top_up.py URL FOLDER SETUP... [--prune]
+
+--prune then removes the archives that those setups don't need.
 """
 import hashlib
 import http.client
@@ -324,7 +326,7 @@ def download(store, folder, files, sources):
     return downloaded
 
 
-def main(url, path, *setups):
+def main(url, path, *setups, prune):
     store, folder = Store(url, os.environ["TOKEN"]), Folder(Path(path))
     folder.path.mkdir(parents=True, exist_ok=True)
     reply = plan_visit(store, folder, setups)
@@ -338,14 +340,18 @@ def main(url, path, *setups):
         (folder.path / name).unlink(missing_ok=True)
     with folder.saving(folder.path / "visit.json") as file:
         file.write(reply)
+    if prune:
+        for layer in folder.layers() - needed_by(visit):
+            folder.archive(layer).unlink()
     print(f"Downloaded {downloaded} bytes of top-up.")
 
 
 if __name__ == "__main__":
-    if len(sys.argv) < 4 or "TOKEN" not in os.environ:
+    words = [word for word in sys.argv[1:] if word != "--prune"]
+    if len(words) < 3 or "TOKEN" not in os.environ:
         sys.exit(__doc__)
     try:
-        main(*sys.argv[1:])
+        main(*words, prune="--prune" in sys.argv)
     except urllib.error.HTTPError as refusal:
         sys.exit(f"{refusal.code} {refusal.read().decode(errors='replace')}")
     except (Failure, OSError, ValueError, http.client.HTTPException) as reason:

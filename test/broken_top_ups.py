@@ -111,7 +111,7 @@ def full_disk(server):
     def limit_files():
         resource.setrlimit(resource.RLIMIT_FSIZE, (500_000, 500_000))
 
-    assert "too large" in fails("full", *BOTH, preexec_fn=limit_files)
+    assert "too large" in fails("full", *BOTH, "--prune", preexec_fn=limit_files)
     assert before.items() <= snapshot("full").items()
     assert all(is_sound(server, archive) for archive in Path("full").glob("*.tar"))
     assert succeeds("full", *BOTH) == 0

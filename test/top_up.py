@@ -27,12 +27,13 @@ def updates(server):
     publish(server, **samples(C))
     Path(bag, "notes.txt").write_text("mine")
     before = snapshot(bag)
-    assert "nope" in fails(bag, "art", "nope")
+    assert "nope" in fails(bag, "art", "nope", "--prune")
     assert "401" in fails(bag, *BOTH, token="a-token-that-nobody-issued")
     assert "refused" in fails(bag, *BOTH, url="http://127.0.0.1:1")
     assert snapshot(bag) == before
-    assert succeeds(bag, *BOTH) == 3_584
-    check_folder(server, bag, BOTH, ["notes.txt", f"{old_system}.tar"])
+    assert succeeds(bag, *BOTH, "--prune") == 3_584
+    check_folder(server, bag, BOTH, ["notes.txt"])
+    assert len(snapshot(bag, "*.tar")) == 4 and snapshot(bag)["notes.txt"] == before["notes.txt"]
 
     # Nothing is taken from a source that has one wrong bit in A.
     held = [Path(name).stem for name in archives if old_system not in name]
@@ -45,7 +46,25 @@ def updates(server):
     spare = [f"{layer}.tar" for layer in server.layers_of("art") if layer not in server.layers_of("math")]
     publish(server, art=samples(C, paint="bin/paint")["art"])
     assert succeeds(bag, *BOTH) == 0
-    check_folder(server, bag, BOTH, ["notes.txt", f"{old_system}.tar", *spare])
+    check_folder(server, bag, BOTH, ["notes.txt", *spare])
+
+
+def pruning(server):
+    publish(server, kept={"a": b"kept"}, dropped={"a": b"dropped"}, rotten={"b": b"kept"})
+    succeeds("pruned", "dropped", "rotten")
+    [rotten] = server.layers_of("rotten")
+    flip(Path("pruned", f"{rotten}.tar"), 0)
+    Path("pruned", "0" * 64 + ".tar").write_text("a layer from another store")
+
+    # None of these is the command's own.
+    others = ["backup.tar", "A" * 64 + ".tar", "0" * 63 + ".tar", f"{rotten}.tar.part", rotten, ".hidden"]
+    for name in others:
+        Path("pruned", name).write_text("mine")
+    Path("pruned", "1" * 64 + ".tar").mkdir()
+
+    assert succeeds("pruned", "--prune", "kept", damaged=[rotten]) == 2_048
+    check_folder(server, "pruned", ["kept"], others + ["1" * 64 + ".tar"])
+    assert all(Path("pruned", name).read_text() == "mine" for name in others)
 
 
 def awkward_files(server):
@@ -98,5 +117,5 @@ def damaged_archives(server):
 
 
 with Server() as server:
-    for scene in [updates, awkward_files, damaged_archives]:
+    for scene in [updates, pruning, awkward_files, damaged_archives]:
         scene(server)
