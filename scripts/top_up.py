@@ -23,6 +23,7 @@ ARCHIVE_NAME = re.compile(r"[0-9a-f]{64}\.tar")
 ARRIVED = ".top-up.arrived"  # Each downloaded content after its header, with no padding.
 BEGUN = ".top-up.begun"  # The ids of the layers that those were downloaded for.
 PARTIAL = ".top-up.partial"  # The file that's being saved.
+LOCK = ".top-up.lock"  # Only on Windows, which can't lock a folder.
 
 
 class Failure(Exception):
@@ -159,6 +160,21 @@ class Folder:
     def __init__(self, path):
         self.path = path
         self.places = {}  # For each content that has been checked, the file that has it and its offset.
+
+    def lock(self):
+        """Keeps other runs out of the working files until this process ends, however it does."""
+        try:
+            if os.name == "nt":
+                import msvcrt
+
+                handle = os.open(self.path / LOCK, os.O_RDWR | os.O_CREAT | os.O_TEMPORARY)
+                msvcrt.locking(handle, msvcrt.LK_NBLCK, 1)
+            else:
+                import fcntl
+
+                fcntl.flock(os.open(self.path, os.O_RDONLY), fcntl.LOCK_EX | fcntl.LOCK_NB)
+        except OSError as reason:
+            raise Failure(f"can't lock {self.path}, so another run may be using it: {reason}")
 
     def archive(self, layer):
         return self.path / f"{layer}.tar"
@@ -329,6 +345,7 @@ def download(store, folder, files, sources):
 def main(url, path, *setups, prune):
     store, folder = Store(url, os.environ["TOKEN"]), Folder(Path(path))
     folder.path.mkdir(parents=True, exist_ok=True)
+    folder.lock()
     reply = plan_visit(store, folder, setups)
     visit = json.loads(reply)
     files = {layer["id"]: store.files_of(layer["id"]) for layer in visit["fetch"]}

@@ -52,6 +52,11 @@ def killed_download(server):
         while not (proxy.has_stalled.is_set() and any(E in file[0] for file in snapshot("killed").values())):
             assert time.time() < deadline
             time.sleep(0.01)
+
+        # Until it's killed, a second run is kept out of the folder.
+        before = snapshot("killed")
+        assert "another run" in fails("killed", *BOTH, "--prune")
+        assert snapshot("killed") == before
         process.kill()
         process.communicate()
     assert not snapshot("killed", "[!.]*")
