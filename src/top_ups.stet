@@ -1,4 +1,6 @@
 // The route that downloads just the contents that a technician lacks for some layers.
+part proofs/top_ups
+
 import error
 import json { Json }
 import server/http { Request, SignedIn }
@@ -23,41 +25,177 @@ pub data Wanted is Json { layers: List<Digest>, held: List<Digest> = [], after: 
 pub data TopUp { files: List<File>, bytes: Size }
 
 fn download(_: SignedIn<Text>, edit out: http.Stream, request: Request, wanted: Wanted) {
+  claim before layers.send_archive(_, _, files, bytes) {
+    any plan(_, asked) returned made {
+      identical(asked, wanted) and files == made.files and bytes == made.bytes
+    }
+  }
+
   top_up = database.read(request, state => plan(state, wanted))
   layers.send_archive(edit out, "top-up.tar", top_up.files, top_up.bytes)
 }
 
+spec fn has_file(state: State, id: Digest, file: FileId) -> Bool {
+  state.layers.row(id) is some(layer) and layer.files.has(file)
+}
+
+// The layer has this content, under whatever path.
+pub spec fn has_content(state: State, id: Digest, sha256: Digest) -> Bool {
+  any file: FileId {
+    has_file(state, id, file) and state.files.row(file)?.sha256 == sha256
+  }
+}
+
+spec fn is_in(state: State, ids: [Digest], sha256: Digest) -> Bool {
+  any id in ids { has_content(state, id, sha256) }
+}
+
+spec fn is_lacking(state: State, wanted: Wanted, sha256: Digest) -> Bool {
+  is_in(state, wanted.layers, sha256)
+    and not is_in(state, wanted.held, sha256)
+    and if wanted.after is some(last) { sha256 > last }
+}
+
+spec fn are_ascending(hashes: [Digest]) -> Bool {
+  every j in 0..hashes.size {
+    every i in 0..j { hashes[i] < hashes[j] }
+  }
+}
+
+spec fn TopUp.contents(self) -> [Digest] { @files.map(file => file.sha256) }
+
+// It has just the contents that are lacking, in ascending order, with their true sizes.
+pub spec fn TopUp.answers(self, state: State, wanted: Wanted) -> Bool {
+  (every sha256: Digest { @contents().has(sha256) == is_lacking(state, wanted, sha256) })
+    and are_ascending(@contents())
+    and (every file in @files {
+      file.path == file.sha256 and state.contents.row(file.sha256)?.size == file.size
+    })
+    and @bytes == @files.sum(file => archive.size_of(file)) + archive.end_marker.size
+}
+
 pub fn plan(state: State, wanted: Wanted) -> TopUp {
+  claim succeeds == every id in wanted.layers { state.layers.row(id) is not none }
+  claim if succeeds { result.answers(state, wanted) }
+
+  // Nobody is left unable to rebuild a layer, and nobody downloads a content twice.
+  claim if succeeds and wanted.after is none {
+    every id in wanted.layers {
+      every sha256: Digest {
+        if has_content(state, id, sha256) {
+          result.contents().has(sha256) or is_in(state, wanted.held, sha256)
+        }
+      }
+    }
+  }
+
+  claim if succeeds { result.files.all_distinct(file => file.sha256) }
+
   for id in wanted.layers {
     if not state.layers.has(id) {
       fail error.with_field(error.not_found("no layer has this id"), id)
     }
   }
 
-  var lacking =
-    contents_in(state, wanted.layers).difference(contents_in(state, wanted.held)).into_list()
-  if wanted.after is some(last) { lacking.retain(sha256 => sha256 > last) }
-  lacking.sort()
-
+  lacking = lacking_contents(state, wanted)
   files = lacking.map(sha256 => File { path: sha256, sha256, size: state.content(sha256).size })
-  TopUp { files, bytes: files.sum(file => archive.entry_size(file)) + archive.end_marker.size }
+  prove files.map(file => file.sha256) == lacking
+  TopUp { files, bytes: archive_size(files) }
 }
 
-// Returns the held layers that have a content of the needed ones, once each and in order.
+fn archive_size(files: [File]) -> Size {
+  claim result == files.sum(file => archive.size_of(file)) + archive.end_marker.size
+
+  var bytes = archive.end_marker.size
+  for done, file in files {
+    invariant bytes == files[..done].sum(each => archive.size_of(each)) + archive.end_marker.size
+
+    bytes += archive.entry_size(file)
+  }
+
+  bytes
+}
+
+fn lacking_contents(state: State, wanted: Wanted) -> List<Digest> {
+  claim every sha256: Digest { result.has(sha256) == is_lacking(state, wanted, sha256) }
+  claim are_ascending(result)
+
+  var lacking = contents_in(state, wanted.layers).difference(contents_in(state, wanted.held))
+  if wanted.after is some(last) { lacking.retain(sha256 => sha256 > last) }
+  in_order(lacking)
+}
+
+// These are just the held layers that share a content with a needed one, in ascending order.
+pub spec fn are_sources(ids: [Digest], state: State, needed: [Digest], held: [Digest]) -> Bool {
+  are_ascending(ids) and every id: Digest {
+    ids.has(id) == (held.has(id) and shares_content(state, id, needed))
+  }
+}
+
+spec fn shares_content(state: State, id: Digest, others: [Digest]) -> Bool {
+  any sha256: Digest {
+    has_content(state, id, sha256) and is_in(state, others, sha256)
+  }
+}
+
 pub fn sources(state: State, needed: [Digest], held: [Digest]) -> List<Digest> {
+  claim are_sources(result, state, needed, held)
+
   contents = contents_in(state, needed)
   useful = files_in(state, held).filter(file => contents.has(state.file(file).sha256))
+  prove every file: FileId {
+    useful.has(file)
+      == ((any id in held { has_file(state, id, file) })
+        and state.files.row(file) is some(known)
+        and is_in(state, needed, known.sha256))
+  }
 
-  var ids = held.sorted()
-  ids.dedup()
-  ids.filter(
-    id => state.layers.get(id) is some(layer) and layer.files.any(file => useful.has(file))
-  )
+  prove every id in held {
+    shares_content(state, id, needed)
+      == any file: FileId { has_file(state, id, file) and useful.has(file) }
+  }
+
+  found = Set.of(held).filter(id => has_any_of(state, id, useful))
+  prove every id: Digest {
+    found.has(id) == (held.has(id) and shares_content(state, id, needed))
+  }
+
+  in_order(found)
+}
+
+fn has_any_of(state: State, id: Digest, files: Set<FileId>) -> Bool {
+  claim result == any file: FileId { has_file(state, id, file) and files.has(file) }
+
+  state.layers.get(id) is some(layer) and layer.files.any(file => files.has(file))
+}
+
+fn in_order(take hashes: Set<Digest>) -> List<Digest> {
+  claim are_ascending(result)
+  claim every hash: Digest { result.has(hash) == (old hashes).has(hash) }
+
+  var list = hashes.into_list()
+  prove list.all_distinct(hash => hash)
+  list.sort()
+  prove list.all_distinct(hash => hash)
+  list
 }
 
 fn contents_in(state: State, ids: [Digest]) -> Set<Digest> {
+  claim every sha256: Digest { result.has(sha256) == is_in(state, ids, sha256) }
+
+  files = files_in(state, ids).into_list()
+  prove every file: FileId {
+    files.has(file) == any id in ids { has_file(state, id, file) }
+  }
+
   var found = Set<Digest>()
-  for file in files_in(state, ids) { found.add(state.file(file).sha256) }
+  for done, file in files {
+    invariant every sha256: Digest {
+      found.has(sha256) == any seen in files[..done] { state.files.row(seen)?.sha256 == sha256 }
+    }
+
+    found.add(state.file(file).sha256)
+  }
 
   found
 }
@@ -65,8 +203,18 @@ fn contents_in(state: State, ids: [Digest]) -> Set<Digest> {
 // Layers can have most of their files in common, and a number is much cheaper to compare than a
 // hash, so repeats are dropped here first. An unknown layer has no files.
 fn files_in(state: State, ids: [Digest]) -> Set<FileId> {
+  claim every file: FileId {
+    result.has(file) == any id in ids { has_file(state, id, file) }
+  }
+
+  distinct = Set.of(ids).into_list()
+  prove every id: Digest { distinct.has(id) == ids.has(id) }
   var found = Set<FileId>()
-  for id in Set.of(ids) {
+  for done, id in distinct {
+    invariant every file: FileId {
+      found.has(file) == any seen in distinct[..done] { has_file(state, seen, file) }
+    }
+
     if state.layers.get(id) is some(layer) { found.extend(layer.files) }
   }
 

@@ -5,7 +5,7 @@ import server/http { Request, SignedIn }
 import server/verbs { Verbs }
 import ./digest { Digest }
 import ./state { database, SetupName, State }
-import ./top_ups { Wanted }
+import ./top_ups { TopUp, Wanted }
 
 // It's a POST because the lists can be too long for an address. It saves nothing.
 pub fn add_routes(edit router: http.Router<Text>) {
@@ -95,6 +95,20 @@ fn fetch_list(state: State, visit: Visit) -> FetchList {
   }
 
   claim if succeeds { result.spare.all_distinct(id => id) }
+
+  // If it's asked, and only then, it describes the top-up for its own `fetch` and `held`.
+  claim if succeeds and not visit.top_up { result.top_up_bytes is none and result.sources is none }
+  claim if succeeds and visit.top_up {
+    any top_up: TopUp {
+      top_up.answers(state, Wanted { layers: result.fetch.map(item => item.id), held: visit.held })
+        and result.top_up_bytes == top_up.bytes
+    }
+  }
+
+  claim if succeeds and visit.top_up {
+    result.sources is some(ids)
+      and top_ups.are_sources(ids, state, result.fetch.map(item => item.id), visit.held)
+  }
 
   setups = visit.setups.map(name => needed_setup(state, name))
   needed = setups.flat_map(setup => setup.layers)
