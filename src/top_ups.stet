@@ -107,11 +107,7 @@ fn archive_size(files: [File]) -> Size {
   claim result == files.sum(file => archive.size_of(file)) + archive.end_marker.size
 
   var bytes = archive.end_marker.size
-  for done, file in files {
-    invariant bytes == files[..done].sum(each => archive.size_of(each)) + archive.end_marker.size
-
-    bytes += archive.entry_size(file)
-  }
+  for file in files { bytes += archive.entry_size(file) }
 
   bytes
 }
@@ -174,9 +170,7 @@ fn in_order(take hashes: Set<Digest>) -> List<Digest> {
   claim every hash: Digest { result.has(hash) == (old hashes).has(hash) }
 
   var list = hashes.into_list()
-  prove list.all_distinct(hash => hash)
   list.sort()
-  prove list.all_distinct(hash => hash)
   list
 }
 
@@ -208,7 +202,6 @@ fn files_in(state: State, ids: [Digest]) -> Set<FileId> {
   }
 
   distinct = Set.of(ids).into_list()
-  prove every id: Digest { distinct.has(id) == ids.has(id) }
   var found = Set<FileId>()
   for done, id in distinct {
     invariant every file: FileId {

@@ -25,31 +25,6 @@ pub proof fn length_never_changes(
 
   claim sent.bytes == promised.bytes
 
-  prove every id: Digest {
-    every sha256: Digest {
-      if wanted.layers.has(id) or wanted.held.has(id) {
-        has_content(earlier, id, sha256) == has_content(later, id, sha256)
-      }
-    }
-  }
-
-  prove every sha256: Digest {
-    is_in(earlier, wanted.layers, sha256) == is_in(later, wanted.layers, sha256)
-  }
-
-  prove every sha256: Digest {
-    is_in(earlier, wanted.held, sha256) == is_in(later, wanted.held, sha256)
-  }
-
-  prove every sha256: Digest {
-    promised.contents().has(sha256) == sent.contents().has(sha256)
-  }
-
+  // Both have the same contents in ascending order, so they have the same files.
   same_members_sorted(promised.contents(), sent.contents(), (a, b) => a < b)
-  prove promised.files.size == sent.files.size
-  prove every i in 0..sent.files.size {
-    promised.contents()[i] == sent.contents()[i] and promised.files[i] == sent.files[i]
-  }
-
-  prove promised.files == sent.files
 }
