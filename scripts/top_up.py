@@ -95,7 +95,9 @@ def read_header(stream):
             raw += read_exactly(stream, size + len(padding(size)) + BLOCK)
             if records := re.match(rb"\d+ path=(.*)\n\d+ size=(\d{1,13})\n", raw[BLOCK:]):
                 path, size = records[1], int(records[2])
-        if raw == header(path, size):
+
+        # With a line break in its path, one file could pass for two in a layer's listing.
+        if raw == header(path, size) and b"\n" not in path:
             return path, size
     raise Failure("a header is wrong")
 

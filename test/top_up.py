@@ -1,8 +1,10 @@
 #!/usr/bin/env python3
 """Checks what scripts/top_up.py downloads, and that it rebuilds the store's archives exactly."""
+import hashlib
 import json
 import shutil
 import sys
+import tarfile
 from pathlib import Path
 
 sys.dont_write_bytecode = True
@@ -104,6 +106,15 @@ def damaged_archives(server):
         archive.write_bytes(data)
         assert succeeds("small", "small", damaged=[layer]) == 3_072
         check_folder(server, "small", ["small"])
+
+    # One file whose path has a line break can be listed just as two files are.
+    publish(server, pair={"a": b"one", "b": b"two"})
+    succeeds("pair", "pair")
+    [pair] = server.layers_of("pair")
+    forged = tarfile.TarInfo(f"a\n{hashlib.sha256(b'two').hexdigest()}  b")
+    forged.size = 3
+    Path("pair", f"{pair}.tar").write_bytes(forged.tobuf() + b"one".ljust(512, b"\0") + bytes(1_024))
+    assert succeeds("pair", "pair", damaged=[pair]) == 3_072
 
     # A spare archive becomes a source only once the needed one is found damaged, and is checked then.
     publish(server, small={"moved": b"tea"})
