@@ -65,5 +65,6 @@
   even if it names other setups or they've been updated.
 - The command's working files have names that begin with `.top-up.`. A second run in a folder is
   refused while the first is at work.
-- `visit.json` is the reply to the last successful run's visit, in which no damaged archive is held.
+- `visit.json` is the reply to the run's last visit, in which no archive that it found damaged is
+  held. It's saved before pruning, so a run that fails or is killed while it prunes leaves the new one.
 - The server won't start without both lists of tokens, or if a token is in both.

@@ -5,7 +5,8 @@ technicians carry and download less.
 
 Imaging staff upload each setup's complete set of files, and then publish setups, which turns them
 into layers. A technician names the setups for a visit and the layers that they hold, and is told
-what to fetch. Each layer is a tar archive, and a setup's layers can be unpacked in any order.
+what to fetch. Each layer is a tar archive, and a setup's layers can be unpacked in any order. One
+command downloads just the contents that a technician lacks, as a top-up, and rebuilds the layers.
 
 ## Running it
 
@@ -31,15 +32,33 @@ In another shell, upload two folders and publish them:
     scripts/upload.py $URL math tmp/math
     curl $URL/publications --oauth2-bearer $TOKEN --json '{"setups": ["art", "math"]}'
 
-Then, as a technician, fetch and unpack one of them:
+Then, as a technician, fill a folder with their layers. Run this again after any update:
 
     export TOKEN=change-this-technician-token
-    curl $URL/visits --oauth2-bearer $TOKEN --json '{"setups": ["art"], "held": []}' > tmp/visit.json
+    scripts/top_up.py $URL tmp/bag art math
+
+At the school, unpack one of the setups from that folder, with no network:
+
+    layers='import json, sys; print(*{s["name"]: s["layers"] for s in json.load(sys.stdin)["setups"]}[sys.argv[1]])'
     mkdir -p tmp/laptop
-    for id in $(grep -oP '"id":"\K\w+' tmp/visit.json); do
-      curl -f $URL/layers/$id/tar --oauth2-bearer $TOKEN -o tmp/$id.tar && tar -xf tmp/$id.tar -C tmp/laptop
-    done
+    for id in $(python3 -c "$layers" art < tmp/bag/visit.json); do tar -xf tmp/bag/$id.tar -C tmp/laptop; done
     diff -r tmp/art tmp/laptop
+
+## The technicians' command
+
+    TOKEN=... scripts/top_up.py URL FOLDER SETUP... [--prune]
+
+It needs only Python 3.8 or later. It downloads the contents that the folder lacks, rebuilds each
+needed layer there as `ID.tar`, and saves the visit's reply as `visit.json`, which lists just the
+setups of that run. It prints how many bytes of top-up it downloaded. That leaves out each new
+layer's list of files, which it also gets, at about 100 bytes and the path for each file.
+
+- It first checks each archive that the setups need, and each source. A damaged one is reported, and
+  counts as not held.
+- If it fails or is killed, run it again. It keeps the contents that had arrived whole, in working
+  files, so until it succeeds the disk needs room for the top-up as well as the new archives.
+- Spare archives stay. `--prune` removes them, as its last step. Old versions of a layer are all
+  sources, so a folder that's never pruned gets slower to check.
 
 ## Routes
 
@@ -81,11 +100,10 @@ A publication gives new layers to the setups that it names, all at once, and to 
 So publish related setups together. After many updates, or after raising the limit, publish them
 with `"regroup": true`. That ignores their present layers, and technicians download the new ones once.
 
-An update isn't always a small download. Adding a few files to one setup usually is. But changing or
-removing a file replaces each layer that has it, for the setups that are published, and technicians
-fetch the rest of those layers' files again. In the test district below, changing one shared file to
-a new one of 2 KB costs a technician who held every layer 466 MB at a limit of 8. At a limit of 4,
-where four layers have that file, it costs 2.1 GB.
+Changing or removing a file replaces each layer that has it, for the setups that are published. In
+the test district below, changing one shared file to a new one of 2 KB replaces 466 MB of layers at
+a limit of 8, and 2.1 GB at a limit of 4. For a technician who held every layer, the top-up is 3,584
+bytes.
 
 The limit starts at 8, and a publication's `layer_limit` changes it for the whole store. To lower
 it, name every setup that's over the new limit, or you get 409 `over_limit`.
@@ -116,13 +134,20 @@ limit of 1 it gets 500 and publishes nothing.
 - *Visits.* A visit is answered just when all of its setups are published, and gives each one's own
   version and layers. `fetch` is the layers that are needed and not held, and `spare` is those that
   are held and not needed, once each. Each size is that layer's, and `fetch_bytes` is their sum.
+- *Top-ups.* A top-up is worked out just when all of its `layers` are stored. It lists each content
+  that's in one of them, in none of `held` and past any `after`, and no other. Each comes once, named
+  by its hash, in ascending order, and the length is that of their archive.
+- *A visit's top-up.* If a visit asks, and only then, it gives the length of the top-up for its
+  `fetch` and `held`, and as `sources` just the held layers that share a content with `fetch`, once
+  each and in order. That length is the same later, unless a held layer was unknown and has since
+  been published.
 - *Callers.* Every route that saves anything is for staff only, and all but `/healthz` need a token.
 
 **Where the proofs stop**
 - They're about requests that finish. That one doesn't panic, or run out of time or memory, is only
   tested.
 - They go from a request that has been read to the values in its reply, and take the libraries' word
-  for the store. JSON and the bytes of a download are outside them.
+  for the store. JSON and the bytes of a download are outside them, and so are the Python scripts.
 - An upload's files and a layer's id and size are proved as of when they're worked out. They stay
   right because no file ever changes, which is proved by itself. Those two proofs, and that only the
   named setups are published, are about today's routes, and a new route would need its own.
@@ -140,14 +165,22 @@ limit of 1 it gets 500 and publishes nothing.
 - A content's hash is checked when it's uploaded and on every download. If the disk has damaged it,
   the download gets 500, or breaks off short of its length if it has begun. What arrived may have
   the damaged bytes, so unpack only a download that's complete. Uploading the content again mends it.
+- The command checks each content's hash as it arrives, and again as it's copied into a layer. It
+  checks a new layer's list of files against its id, and its archive's size against the visit's.
 
 **Only tested**
 - Telling callers by their tokens, refusing bad paths, a publication's totals, what
   `GET /setups` and `GET /setups/:name` show, and writing the archives, which the system's tar unpacks.
 - That the routes accept valid requests, and that damage is caught before and during a download.
 - How much is saved, and two updates to the test district at a limit of 8. Adding three files to one
-  setup is a small download. Changing one shared file has the whole of its layer fetched again.
+  setup is a small download. Changing one shared file replaces its layer, and tops up just that file.
+- That a rebuilt layer is the store's archive byte for byte. The command has its own code for
+  headers, and tests compare the two at each length of path where a header changes.
+- The rest of the command: damaged archives, cut connections, kills, a failed write, updates between
+  runs, two runs at once and pruning. It has only been run on Linux, with Python 3.11.
 - Crashes, power cuts, a full disk, callers who race, and random histories against a plain model.
 - Size, by slow/largest.py: a file of 8 GiB, 1,000 setups in one publication, and 100 setups of
   250,000 files in another. Each publication took under 10 s, and the server about 1.2 GB of memory.
-  test/long_lists.py lowers the limit for 10,000 small setups, and sends the largest visit.
+  A visit with `top_up` took under 1 s, for those 100 setups or for 250,000 different contents. The
+  command took up to 12 s and 310 MB for 250,000 files, and 35 s and 24 MB for the 8 GiB file.
+  test/long_lists.py lowers the limit for 10,000 small setups, and sends the largest visit and top-up.
