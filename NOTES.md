@@ -1,13 +1,9 @@
 # Notes
 
 ## Open questions about the spec
-- **Is every `ID.tar` in the folder the command's own?** It takes any file that's named by 64 hex
-  digits in lower case and `.tar` to be one. So `--prune` removes one that the store doesn't know,
-  which a visit calls spare, and a damaged one that isn't needed. Without `--prune`, both stay.
-- **What if a held layer is first published between a visit and its top-up?** Only a layer from
-  another store could be. The visit ignored it and the top-up doesn't, so the top-up may be shorter
-  than the visit said: rule 7's "never one that I hold" wins. Sending the visit's `sources` as `held`
-  avoids that, and the command does.
+- **What should the upload command mark on Windows?** A file there has no owner's execute bit. The
+  command goes by what Python reports, which marks just the names that end in `.exe`, `.com`, `.bat`
+  or `.cmd`. So a setup for Linux or Mac laptops has to be uploaded from one of those systems.
 
 ## Rules that must always hold
 1. A setup's layers unpack to exactly the paths and bytes that were uploaded for it. Nothing is
@@ -23,15 +19,22 @@
 6. Only imaging staff can change anything, and only they and technicians can read anything.
 7. Without `after`, a top-up and the layers that I hold have every content of the layers that I asked
    for. It never has a content twice, one that I hold, or one that I don't need, and its length is
-   what my visit said.
+   what my visit said, unless a held layer was first published in between.
 8. A layer that the command rebuilds is, byte for byte, the archive that the store sends for that id.
+9. A file unpacks as executable just when it was uploaded as executable.
 
 ## Other rules
 - Uploading and publishing are separate. An upload changes no download, and a publication gives new
   layers only to the setups that it names.
 - There's one layer limit for the whole store. It's lowered in one publication, which has to name
   every setup that's over it.
-- A file is a path and bytes. Modes, owners, times, links and empty folders aren't kept.
+- A file is a path, bytes and whether it's marked as executable. Other permissions, owners, times,
+  links and empty folders aren't kept.
+- In a layer's archive a marked file has mode 755, and any other 644. A top-up's entries all have 644.
+- `executable` is `true`, `false` or left out. Anything else, even `null`, gets 400.
+- Changing only a mark changes the file, so it gives a new version and new layers, but adds nothing
+  to a top-up. Setups that mark a file differently share its content, and not a layer that has it.
+- The upload command marks a file just when its owner may execute it, whoever runs the command.
 - The laptops run several systems, so paths are compared byte for byte, and staff answer for names
   that suit theirs. `Readme` beside `README`, `CON` and a name of over 255 bytes are all accepted.
 - The store deletes no layer or content. It refuses new data once memory is three quarters full.
@@ -60,6 +63,10 @@
   last whole content.
 - A top-up's request may be 32 MiB, which fits the longest `held` that a visit takes together with
   the longest `fetch` that it gives.
+- A top-up may be shorter than its visit said, if a held layer was first published in between.
+  Sending the visit's `sources` as `held` avoids that, and the command does.
+- In a technician's folder, any file that's named by 64 hex digits in lower case and `.tar` is the
+  command's own. So `--prune` removes one that isn't needed, even if it's unknown or damaged.
 - The command asks for no top-up if it lacks no content, and then prints 0 bytes.
 - The command doesn't retry. After a broken download it fails, and the next run goes on from there,
   even if it names other setups or they've been updated.
