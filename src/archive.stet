@@ -11,6 +11,9 @@ const block_size = 512
 const max_plain_path = 100
 const max_plain_size = (1 << 33) - 1
 
+const plain_mode = "0000644"
+const executable_mode = "0000755"
+
 pub const end_marker: List<u8> = List.filled(2 * block_size, u8(0))
 
 spec fn in_blocks(size: Int) -> Int { (size + block_size - 1) / block_size * block_size }
@@ -48,17 +51,18 @@ pub fn padding(size: Size) -> List<u8> {
 pub fn header(file: File) -> List<u8> {
   claim result.size == header_size(file)
 
+  mode = if file.executable { executable_mode } else { plain_mode }
   if file.path.size <= max_plain_path and file.path.is_ascii() and file.size <= max_plain_size {
-    return plain_header(file.path, file.size, '0')
+    return plain_header(file.path, mode, file.size, '0')
   }
 
   records = pax_record("path", file.path) + pax_record("size", "{file.size}")
   concat([
-    plain_header("PaxHeader", records.size, 'x'),
+    plain_header("PaxHeader", plain_mode, records.size, 'x'),
     records,
     padding(records.size),
     // A reader takes the path and the size from the records, and not from here.
-    plain_header(file.path.first_bytes(max_plain_path), min(file.size, max_plain_size), '0'),
+    plain_header(file.path.first_bytes(max_plain_path), mode, min(file.size, max_plain_size), '0'),
   ])
 }
 
@@ -78,14 +82,14 @@ fn pax_record(key: Str, value: Str) -> Text {
   "{length}{rest}"
 }
 
-// Every file has mode 644, and root and 1970 for its owner and time.
-fn plain_header(name: Str, size: Size, kind: u8) -> List<u8> {
+// Every file has root and 1970 for its owner and time.
+fn plain_header(name: Str, mode: Str, size: Size, kind: u8) -> List<u8> {
   require name.size <= max_plain_path, size <= max_plain_size
   claim result.size == block_size
 
   var block = List.filled(block_size, u8(0))
   put(edit block, 0, name)
-  put(edit block, 100, "0000644")
+  put(edit block, 100, mode)
   put(edit block, 108, "0000000")
   put(edit block, 116, "0000000")
   put(edit block, 124, size.to_radix(8, 11))

@@ -39,3 +39,13 @@ test "headers never change" {
   expect codec.hex(sha256.sha256(extended))
     == "7e064bd47677f4e6aa0727342b8d6c6dd71ba7855825d0d144a1017dfdc9a17d"
 }
+
+// These hashes are from Python's tarfile too.
+test "an executable file's headers never change" {
+  plain = header(File { ..file_of("etc/motd", 5), executable: true })
+  extended = header(File { ..file_of("música/" + "a".repeat(200), 5), executable: true })
+  expect codec.hex(sha256.sha256(plain))
+    == "c78164715bf90bc4346e72e52fe171ed1e699d4691001e652df42dc29a893557"
+  expect codec.hex(sha256.sha256(extended))
+    == "1f1d53be492609b0aab0dc2200df7c429916443751d4d654366f8baf059021d2"
+}

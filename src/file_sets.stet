@@ -1,4 +1,4 @@
-// Files as a laptop sees them: a path, and the bytes that belong there.
+// Files as a laptop sees them: a path, the bytes that belong there, and whether they can be run.
 import json { Json }
 import sha256 { Sha256 }
 import ./digest { Digest }
@@ -17,7 +17,8 @@ fn is_file_path(path: Str) -> Bool {
     and path.split('/').all(name => name != "" and name != "." and name != "..")
 }
 
-pub data File is Json { path: FilePath, sha256: Digest, size: ContentSize }
+pub data File { path: FilePath, sha256: Digest, size: ContentSize, executable: Bool = false }
+pub File is Json { omits_defaults = true }
 
 // Two of the paths are the same, or one is a folder that another is in.
 pub spec fn has_clash(paths: [Text]) -> Bool {
@@ -56,9 +57,12 @@ pub fn find_clash(paths: [Text]) -> Text? {
   none
 }
 
-// What sha256sum prints for these files.
+// What sha256sum prints for these files, with its --binary form for the executable ones. Their star
+// takes the place of a space, so no path can pass for it.
 pub spec fn lines_for(files: [File]) -> [u8] {
-  files.flat_map(file => file.sha256 + "  " + file.path + "\n")
+  files.flat_map(
+    file => file.sha256 + (if file.executable { " *" } else { "  " }) + file.path + "\n"
+  )
 }
 
 pub spec fn are_in_path_order(files: [File]) -> Bool {
@@ -96,7 +100,7 @@ pub fn Listing.add(edit self, file: File) {
   claim @files == old @files + [file]
 
   @hash.add(file.sha256)
-  @hash.add("  ")
+  @hash.add(if file.executable { " *" } else { "  " })
   @hash.add(file.path)
   @hash.add("\n")
   @files = proof_only(@files + [file])

@@ -23,3 +23,11 @@ test "a listing's digest is what sha256sum gives" {
   listing.add(File { path: "a", sha256: digest.finish(Sha256.new()), size: 0 })
   expect listing.digest() == "fba1930570cf2d33a2a05ff43a4fea532382611f43876988fc9c31fd9ce102d1"
 }
+
+test "an executable file's line is what sha256sum --binary gives, and no path can pass for it" {
+  // From `touch a; sha256sum --binary a | sha256sum`.
+  marked = File { path: "a", sha256: digest.finish(Sha256.new()), size: 0, executable: true }
+  expect name_of([marked]) == "b0741db1ea69578d2b1bc941122f2c377a43615d189d2f0a40018ed875e7d157"
+  unmarked = File { ..marked, path: each("a", "*a", " *a", "a*"), executable: false }
+  expect name_of([unmarked]) != name_of([marked])
+}

@@ -45,13 +45,22 @@ test "only staff can upload a content" {
   })
 }
 
-// In these tests a file is written as "path=content".
+// In these tests a file is written as "path=content", or as "path*=content" if it's executable.
 fn content_of(file: Str) -> Str { file.cut('=').1 else panic("a file is path=content") }
 
-data SentFile is json.Json { path: Text, sha256: Text }
+fn path_of(file: Str) -> Str { file.cut('=').0.trim_suffix("*") }
+
+fn is_marked(file: Str) -> Bool { file.cut('=').0.ends_with("*") }
+
+data SentFile is json.Json { path: Text, sha256: Text, executable: Bool? }
 
 fn put_setup(client: TestClient, name: Str, files: [Text]) -> Reply {
-  sent = files.map(file => SentFile { path: file.cut('=').0, sha256: hash_of(content_of(file)) })
+  sent = files.map(file => SentFile {
+    path: path_of(file),
+    sha256: hash_of(content_of(file)),
+    executable: if is_marked(file) { true } else { none },
+  })
+
   client.put("/setups/{name}", json.object().put("files", sent).finish())
 }
 
@@ -89,6 +98,7 @@ test "a setup with a bad or clashing path is refused" {
     clash = put_setup(staff(), "art", ["a/b=tea", "a=tea"])
     expect clash.status() == 400 and clash.text_at("error") == "path_clash"
     expect clash.text_at("field") == "a"
+    expect put_setup(staff(), "art", ["a=tea", "a*=tea"]).text_at("error") == "path_clash"
     expect technician().get("/setups").int_at("setups.size") == 0
   })
 }
@@ -125,7 +135,11 @@ fn layers_of(name: Str) -> List<Text> {
 
 // The id that a layer of these files should have. They're given in the order of their paths.
 fn layer_id(files: [Text]) -> Text {
-  hash_of(files.map(file => "{hash_of(content_of(file))}  {file.cut('=').0}\n").join(""))
+  lines = files.map(file => {
+    "{hash_of(content_of(file))} {if is_marked(file) { "*" } else { " " }}{path_of(file)}\n"
+  })
+
+  hash_of(lines.join(""))
 }
 
 test "setups that are published together share a layer" {
@@ -154,13 +168,17 @@ test "a publication that's refused publishes nothing" {
   })
 }
 
-// Returns the files in a tar archive, as "path=content". It only reads plain headers.
+// Returns the files in a tar archive, whose modes have to be 644 or 755. It only reads plain
+// headers.
 fn unpack(tar: [u8]) -> List<Text> {
   var files = List<Text>(), at = 0
   while tar[at] != 0 {
     path = tar[at..at + 100].cut(0).0.utf8_lossy()
     size = Int(tar[at + 124..at + 135].parse_digits(8) else panic("a size is octal"))
-    files.push("{path}={tar[at + 512..at + 512 + size].utf8_lossy()}")
+    mode = tar[at + 100..at + 107].utf8_lossy()
+    expect mode == "0000644" or mode == "0000755"
+    mark = if mode == "0000755" { "*" } else { "" }
+    files.push("{path}{mark}={tar[at + 512..at + 512 + size].utf8_lossy()}")
     at += 512 + size.round_up(512)
   }
 
@@ -389,13 +407,15 @@ fn install(name: Str) -> List<Text> {
 type Subject = art | math | music
 type SmallLimit = Int where 1 <= it <= 3
 
-// Each pair of bits says whether one of four paths is left out, or which content it has.
+// Each pair of bits says whether one of four paths is left out, or which content it has. The
+// second choice differs from the first only in being executable.
 fn files_from(bits: u8) -> List<Text> {
   var files = List<Text>()
   for path in 0..4 {
     choice = (bits >> (2 * path)) & 3
     if choice != 3 {
-      files.push("f{path}={if choice == 2 { "x".repeat(600) } else { "same" }}")
+      mark = if choice == 1 { "*" } else { "" }
+      files.push("f{path}{mark}={if choice == 2 { "x".repeat(600) } else { "same" }}")
     }
   }
 
@@ -564,6 +584,19 @@ test "staff who upload and publish the same files at once each get their own set
     for subject in Subject.all {
       expect install(subject.name) == ["app={subject.name}", "os=kernel"]
     }
+  })
+}
+
+test "staff who upload a file at once, with and without a mark, each get what they sent" {
+  with_server(() => {
+    sent: List<Text> = ["run*=tea", "run=tea", "run*=tea"]
+    statuses = simulate(only: [], () => tasks.map(Subject.all, subject => {
+      _ = upload(subject.name, [sent[Int(subject)]])
+      publish([subject.name]).status()
+    }))
+
+    expect statuses == [200, 200, 200]
+    for subject in Subject.all { expect install(subject.name) == [sent[Int(subject)]] }
   })
 }
 
@@ -764,8 +797,12 @@ fn contents_of(ids: [Text]) -> List<Text> {
 }
 
 // Each byte is a file, at one of four paths and with one of eight contents, of which one is empty.
+// A quarter of them are executable.
 fn files_from_bytes(bytes: [u8; 4]) -> List<Text> {
-  List.filled_by(4, i => "f{i}={"x".repeat(200 * Int(bytes[i] % 8))}")
+  List.filled_by(4, i => {
+    mark = if bytes[i] / 8 % 4 == 1 { "*" } else { "" }
+    "f{i}{mark}={"x".repeat(200 * Int(bytes[i] % 8))}"
+  })
 }
 
 type Picks = List<u8> where it.size <= 6
@@ -800,5 +837,96 @@ test "a top-up is what the layers' own downloads say is lacking" (
     for i, file in lacking {
       expect unpack(top_up(fetch, held, file.cut('=').0).bytes()) == lacking[i + 1..]
     }
+  })
+}
+
+// A file in a setup's request, with any JSON as its `executable`.
+fn entry_with(path: Str, content: Str, executable: Str) -> Text {
+  `{"path":"` + path + `","sha256":"` + hash_of(content) + `","executable":` + executable + "}"
+}
+
+fn put_entries(name: Str, entries: [Text]) -> Reply {
+  staff().put("/setups/{name}", `{"files":[` + entries.join(",") + "]}")
+}
+
+test "marked files are listed as executable and have mode 755, except in a top-up" {
+  with_server(() => {
+    (b, c) = (Sample.b.content(), Sample.c.content())
+    (d, e) = (Sample.d.content(), Sample.e.content())
+    _ = upload("art", ["bin/paint*={d}", "os/sh*={b}", "os/conf={c}"])
+    _ = put_content(staff(), e)
+    conf = json.object().put("path", "os/conf").put("sha256", hash_of(c)).finish()
+    math =
+      put_entries("math", [entry_with("os/sh", b, "true"), conf, entry_with("graph", e, "false")])
+    expect math.status() == 200
+    summary = publish(["art", "math"])
+    expect summary.int_at("layer_count") == 3 and summary.int_at("bytes") == 9_728
+
+    layers: List<List<Text>> = [["os/conf={c}", "os/sh*={b}"], ["graph={e}"], ["bin/paint*={d}"]]
+    ids = layers.map(files => layer_id(files))
+    for i, id in ids { expect download(id) == layers[i] }
+    lists = ids.map(id => technician().get("/layers/{id}"))
+    expect lists[0].json_at("files.0")
+      == `{"path":"os/conf","sha256":"` + hash_of(c) + `","size":2000}`
+    expect lists[0].json_at("files.1")
+      == `{"path":"os/sh","sha256":"` + hash_of(b) + `","size":1000,"executable":true}`
+    expect not lists[1].contains("executable")
+    expect has_just(top_up(ids, []), [:c, :d, :e, :b]) and top_up(ids, []).bytes().size == 7_680
+
+    archives = ids.map(id => archive_of(id))
+    kill()
+    start([])
+    for i, id in ids {
+      expect technician().get("/layers/{id}").body == lists[i].body
+        and archive_of(id) == archives[i]
+    }
+  })
+}
+
+test "an empty file is still listed with its size" {
+  with_server(() => {
+    _ = upload("art", ["a="])
+    _ = publish(["art"])
+    expect technician().get("/layers/{layer_id(["a="])}").int_at("files.0.size") == 0
+  })
+}
+
+test "a mark that's neither true nor false is refused, and saves nothing" {
+  with_server(() => {
+    _ = put_content(staff(), "tea")
+    for value in [`"yes"`, "1", "null", "0", `"true"`, "[]"] {
+      refused = put_entries("music", [entry_with("a", "tea", value)])
+      expect refused.status() == 400 and refused.text_at("field") == "files[0].executable"
+      expect technician().get("/setups/music").status() == 404
+    }
+  })
+}
+
+test "setups that mark a file differently each keep their own, in any order of publishing" {
+  with_server(() => {
+    expect upload("art", ["os=kernel", "run*=tea"]) != upload("math", ["os=kernel", "run=tea"])
+    order: List<List<Text>> = [["art", "math"], ["art"], ["math"]]
+    limit = each(1, 8)
+    _ = publish_with_limit(order[each(0..3)], limit)
+    expect publish(["art", "math"]).status() == 200
+    expect install("art") == ["os=kernel", "run*=tea"]
+    expect install("math") == ["os=kernel", "run=tea"]
+  })
+}
+
+test "changing only a mark gives a new layer, keeps the old one, and tops up nothing" {
+  with_server(() => {
+    (before, after): (Text, Text) = each(("run=tea", "run*=tea"), ("run*=tea", "run=tea"))
+    _ = upload("art", [before])
+    _ = publish(["art"])
+    held = layers_of("art")
+    _ = upload("art", [after])
+    expect install("art") == [before]
+
+    expect publish(["art"]).int_at("new_bytes") == 2_048
+    expect install("art") == [after] and download(held[0]) == [before]
+    visited = top_up_visit(["art"], held)
+    expect fetched_ids(visited) == [layer_id([after])] and visited.int_at("top_up_bytes") == 1_024
+    expect visited.json_at("sources") == json.encode(held)
   })
 }

@@ -1,4 +1,4 @@
-// The list of paths and hashes that staff send for a setup, and the checks that it has to pass.
+// The list of files that staff send for a setup, and the checks that it has to pass.
 import error
 import json { Json }
 import ./digest { Digest }
@@ -7,7 +7,7 @@ import ./state { State }
 
 const max_files = 250_000
 
-pub data Entry { path: FilePath, sha256: Digest }
+pub data Entry { path: FilePath, sha256: Digest, executable: Bool = false }
 type Entries = List<Entry> where it.size <= max_files, "may have at most 250,000 files"
 pub data Manifest is Json { files: Entries }
 
@@ -22,9 +22,13 @@ pub type FileSet { pub readonly files: List<File>, pub readonly version: Digest 
   claim not file_sets.has_clash(@files.map(file => file.path))
   claim file_sets.is_name_of(@version, @files)
 
-// The files are the manifest's paths and hashes, each as many times, and nothing else.
+spec fn entry_for(file: File) -> Entry {
+  Entry { path: file.path, sha256: file.sha256, executable: file.executable }
+}
+
+// The files are the manifest's paths, hashes and marks, each as many times, and nothing else.
 pub spec fn Manifest.lists(self, files: [File]) -> Bool {
-  is_permutation(files.map(file => Entry { path: file.path, sha256: file.sha256 }), @files)
+  is_permutation(files.map(file => entry_for(file)), @files)
 }
 
 // Returns the manifest's files, with the sizes of their contents.
@@ -47,7 +51,7 @@ pub fn Manifest.check(self, state: State) -> FileSet {
   var files = @find_contents(state)
   spec unsorted = files
   files.sort_by(file => file.path[..])
-  proof permutation_map(files, unsorted, file => Entry { path: file.path, sha256: file.sha256 })
+  proof permutation_map(files, unsorted, file => entry_for(file))
   proof permutation_map(files, unsorted, file => file.path)
   proof file_sets.clash_ignores_order(files.map(file => file.path), unsorted.map(file => file.path))
   FileSet { version: file_sets.name_of(files), files }
@@ -57,9 +61,7 @@ fn Manifest.find_contents(self, state: State) -> List<File> {
   claim succeeds == every entry in @files { state.contents.row(entry.sha256) is not none }
   claim if succeeds {
     result.size == @files.size and every i, file in result {
-      file.path == @files[i].path
-        and file.sha256 == @files[i].sha256
-        and state.contents.row(file.sha256)?.size == file.size
+      entry_for(file) == @files[i] and state.contents.row(file.sha256)?.size == file.size
     }
   }
 
@@ -67,15 +69,17 @@ fn Manifest.find_contents(self, state: State) -> List<File> {
   for done, entry in @files {
     invariant if missing.is_empty() {
       files.size == done and every i, file in files {
-        file.path == @files[i].path
-          and file.sha256 == @files[i].sha256
-          and state.contents.row(file.sha256)?.size == file.size
+        entry_for(file) == @files[i] and state.contents.row(file.sha256)?.size == file.size
       }
     }
 
     match state.contents.get(entry.sha256) {
-      some(content) =>
-        files.push(File { path: entry.path, sha256: entry.sha256, size: content.size })
+      some(content) => files.push(File {
+        path: entry.path,
+        sha256: entry.sha256,
+        size: content.size,
+        executable: entry.executable,
+      })
       none => _ = missing.add(entry.sha256)
     }
   }

@@ -10,15 +10,15 @@ import ./plans { Plan }
 // The bytes themselves are in a file, which is saved before this row is (contents.stet).
 pub data Content { size: ContentSize }
 
-// Setups have most of their files in common, so each path with its hash is stored once, and is
-// known elsewhere by a number. Clients never see the numbers.
+// Setups have most of their files in common, so each path with its hash and mark is stored once,
+// and is known elsewhere by a number. Clients never see the numbers.
 pub type FileId = Size
 
-pub data FileIndexes { pub path_and_hash: store.Index<(Text, Text)> }
+pub data FileIndexes { pub identity: store.Index<(Text, Text, Bool)> }
 
 FileIndexes is store.Indexes<FileId, File> {
   fn add_keys(edit self, _id: FileId, file: File) {
-    @path_and_hash.add_unique((file.path, file.sha256))
+    @identity.add_unique((file.path, file.sha256, file.executable))
   }
 }
 
@@ -60,7 +60,8 @@ pub const database = saved_state.Database<State>.new()
 fn State.number_file(edit self, file: File) -> FileId {
   claim @files.row(result) == file and @keeps_files_of(old self)
 
-  if @files.find(it => it.path_and_hash, (file.path, file.sha256)) is some((id, known)) {
+  if @files.find(it => it.identity, (file.path, file.sha256, file.executable))
+      is some((id, known)) {
     if known.size != file.size { panic("a content's size never changes") }
     return id
   }

@@ -64,12 +64,15 @@ spec fn are_ascending(hashes: [Digest]) -> Bool {
 
 spec fn TopUp.contents(self) -> [Digest] { @files.map(file => file.sha256) }
 
-// It has just the contents that are lacking, in ascending order, with their true sizes.
+// It has just the contents that are lacking, in ascending order, with their true sizes and no
+// marks.
 pub spec fn TopUp.answers(self, state: State, wanted: Wanted) -> Bool {
   (every sha256: Digest { @contents().has(sha256) == is_lacking(state, wanted, sha256) })
     and are_ascending(@contents())
     and (every file in @files {
-      file.path == file.sha256 and state.contents.row(file.sha256)?.size == file.size
+      file.path == file.sha256
+        and not file.executable
+        and state.contents.row(file.sha256)?.size == file.size
     })
     and @bytes == @files.sum(file => archive.size_of(file)) + archive.end_marker.size
 }
