@@ -35,22 +35,24 @@ class Failure(Exception):
 BLOCK = 512
 END_MARKER = bytes(2 * BLOCK)
 MAX_PLAIN_PATH, MAX_PLAIN_SIZE = 100, (1 << 33) - 1
+PLAIN_MODE, EXECUTABLE_MODE = 0o644, 0o755
 
 
 def padding(size):
     return bytes(-size % BLOCK)
 
 
-def header(path, size):
+def header(path, size, executable=False):
+    mode = EXECUTABLE_MODE if executable else PLAIN_MODE
     if len(path) <= MAX_PLAIN_PATH and path.isascii() and size <= MAX_PLAIN_SIZE:
-        return plain_header(path, size, b"0")
+        return plain_header(path, mode, size, b"0")
     records = pax_record(b"path", path) + pax_record(b"size", b"%d" % size)
     short_path = path[:MAX_PLAIN_PATH].decode(errors="ignore").encode()  # Only whole characters.
     return (
-        plain_header(b"PaxHeader", len(records), b"x")
+        plain_header(b"PaxHeader", PLAIN_MODE, len(records), b"x")
         + records
         + padding(len(records))
-        + plain_header(short_path, min(size, MAX_PLAIN_SIZE), b"0")
+        + plain_header(short_path, mode, min(size, MAX_PLAIN_SIZE), b"0")
     )
 
 
@@ -62,8 +64,8 @@ def pax_record(key, value):
     return b"%d%s" % (length, rest)
 
 
-def plain_header(name, size, kind):
-    before = name.ljust(100, b"\0") + b"%07o\0%07o\0%07o\0%011o\0%011o\0" % (0o644, 0, 0, size, 0)
+def plain_header(name, mode, size, kind):
+    before = name.ljust(100, b"\0") + b"%07o\0%07o\0%07o\0%011o\0%011o\0" % (mode, 0, 0, size, 0)
     after = kind + bytes(100) + b"ustar\0" + b"00"
     checksum = sum(before + b" " * 8 + after)
     return (before + b"%06o\0 " % checksum + after).ljust(BLOCK, b"\0")
@@ -82,7 +84,7 @@ def expect(stream, data):
 
 
 def read_header(stream):
-    """Returns the next file's path and size, or None at the end marker."""
+    """Returns the next file's path, size and whether it's executable, or None at the end marker."""
     raw = read_exactly(stream, BLOCK)
     if raw == END_MARKER[:BLOCK]:
         expect(stream, END_MARKER[BLOCK:])
@@ -96,9 +98,12 @@ def read_header(stream):
             if records := re.match(rb"\d+ path=(.*)\n\d+ size=(\d{1,13})\n", raw[BLOCK:]):
                 path, size = records[1], int(records[2])
 
+        # The file's own header is the last block.
+        executable = raw[-BLOCK:][100:107] == b"%07o" % EXECUTABLE_MODE
+
         # With a line break in its path, one file could pass for two in a layer's listing.
-        if raw == header(path, size) and b"\n" not in path:
-            return path, size
+        if raw == header(path, size, executable) and b"\n" not in path:
+            return path, size, executable
     raise Failure("a header is wrong")
 
 
@@ -114,9 +119,9 @@ def read_content(stream, size, write=None):
     return digest.hexdigest()
 
 
-def listing_line(path, sha256):
+def listing_line(path, sha256, executable):
     """A layer's id is the hash of these lines."""
-    return b"%s  %s\n" % (sha256.encode(), path)
+    return b"%s %s%s\n" % (sha256.encode(), b"*" if executable else b" ", path)
 
 
 class Store:
@@ -136,10 +141,14 @@ class Store:
             return reply.read()
 
     def files_of(self, layer):
-        """Returns each file's path, hash and size."""
+        """Returns each file's path, hash, size and whether it's executable."""
         with self.open(f"/layers/{layer}") as reply:
-            files = [(file["path"].encode(), file["sha256"], file["size"]) for file in json.load(reply)["files"]]
-        if hashlib.sha256(b"".join(listing_line(path, sha256) for path, sha256, _ in files)).hexdigest() != layer:
+            files = [
+                (file["path"].encode(), file["sha256"], file["size"], file.get("executable", False))
+                for file in json.load(reply)["files"]
+            ]
+        lines = (listing_line(path, sha256, executable) for path, sha256, _, executable in files)
+        if hashlib.sha256(b"".join(lines)).hexdigest() != layer:
             raise Failure(f"the store's list of files for layer {layer} doesn't match that id")
 
         # Layers can have most of their files in common, so memory keeps one copy of each.
@@ -189,11 +198,11 @@ class Folder:
         archive, listing, places = self.archive(layer), hashlib.sha256(), {}
         with archive.open("rb") as file:
             while entry := read_header(file):
-                path, size = entry
+                path, size, executable = entry
                 offset = file.tell()
                 sha256 = read_content(file, size)
                 expect(file, padding(size))
-                listing.update(listing_line(path, sha256))
+                listing.update(listing_line(path, sha256, executable))
                 places[sha256] = archive, offset
             if file.read(1):
                 raise Failure("it goes on past its end")
@@ -208,7 +217,7 @@ class Folder:
             file.seek(0)
             with suppress(Failure):
                 while entry := read_header(file):
-                    name, size = entry
+                    name, size, _ = entry
                     offset = file.tell()
                     sha256 = read_content(file, size)
                     if name == sha256.encode():
@@ -222,7 +231,7 @@ class Folder:
         arrived = self.path / ARRIVED
         with arrived.open("ab") as file:
             while (entry := read_header(top_up)) and missing and entry[0] == missing[0].encode():
-                name, size = entry
+                name, size, _ = entry
                 file.write(header(name, size))
                 offset = file.tell()
                 if read_content(top_up, size, file.write) != missing[0]:
@@ -254,8 +263,8 @@ class Folder:
 
     def rebuild(self, layer, files, length):
         with self.saving(self.archive(layer)) as archive:
-            for path, sha256, size in files:
-                archive.write(header(path, size))
+            for path, sha256, size, executable in files:
+                archive.write(header(path, size, executable))
                 source, offset = self.places[sha256]
                 with source.open("rb") as file:
                     file.seek(offset)
@@ -296,7 +305,7 @@ def how_far(store, begun, arrived, missing):
     reached = {}
     for layer in begun:
         try:
-            contents = {sha256 for _, sha256, _ in store.files_of(layer)}
+            contents = {sha256 for _, sha256, _, _ in store.files_of(layer)}
         except urllib.error.HTTPError as refusal:
             if refusal.code != 404:
                 raise
@@ -315,7 +324,7 @@ def download(store, folder, files, sources):
     each layer that was begun held, as far as that layer got. If a top-up still comes to a content
     that has arrived, it's dropped there, and another is asked for after it.
     """
-    lacking = {sha256 for listed in files.values() for _, sha256, _ in listed} - folder.places.keys()
+    lacking = {sha256 for listed in files.values() for _, sha256, _, _ in listed} - folder.places.keys()
     arrived = folder.recover() & lacking
     missing = deque(sorted(lacking - arrived))
     if not missing:

@@ -79,11 +79,17 @@ def awkward_files(server):
     assert succeeds("awkward", "awkward", "blank") == server.visit(["awkward"], top_up=True)["top_up_bytes"]
     check_folder(server, "awkward", ["awkward", "blank"])
 
+    # Each kind of header is written and read with a mark too.
+    [unmarked] = server.layers_of("awkward")
+    shutil.copytree("awkward", "marked")
+    publish(server, marked=paths, awkward=files)
+    assert succeeds("marked", "awkward") == 0 and succeeds("marked", "awkward") == 0
+    check_folder(server, "marked", ["awkward"], [f"{unmarked}.tar"])
+
     # They're all found again in the old archive.
-    [old] = server.layers_of("awkward")
     publish(server, awkward={f"moved/{i}": content for i, content in enumerate(files.values())})
     assert succeeds("awkward", "awkward") == 0
-    check_folder(server, "awkward", ["awkward"], [f"{old}.tar"])
+    check_folder(server, "awkward", ["awkward"], [f"{unmarked}.tar"])
 
     assert succeeds("blank", "blank") == 0
     check_folder(server, "blank", ["blank"])

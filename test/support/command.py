@@ -15,11 +15,11 @@ SCRIPT = Path(__file__).resolve().parents[2] / "scripts" / "top_up.py"
 A, B, C, D, E = b"a" * 1_000_000, b"b" * 1_000, b"c" * 2_000, b"d" * 600, b"e" * 100
 
 
-def publish(server, **setups):
-    """Each setup is a dict of paths and their bytes."""
+def publish(server, marked=(), **setups):
+    """Each setup is a dict of paths and their bytes. `marked` is the paths that are executable."""
     for name, files in setups.items():
         hashes = {content: server.put_content(content) for content in set(files.values())}
-        server.put_setup(name, [(path, hashes[content]) for path, content in files.items()])
+        server.put_setup(name, [(path, hashes[content]) for path, content in files.items()], marked=marked)
     server.publish(setups)
 
 

@@ -42,8 +42,12 @@ class Server:
         self.open("PUT", f"/contents/{sha256}", content, status=204)
         return sha256
 
-    def put_setup(self, name, files, status=200):
+    def put_setup(self, name, files, status=200, marked=()):
+        """`marked` is the paths that are executable."""
         manifest = {"files": [{"path": path, "sha256": sha256} for path, sha256 in files]}
+        for file in manifest["files"]:
+            if file["path"] in marked:
+                file["executable"] = True
         return json.load(self.open("PUT", f"/setups/{name}", manifest, status=status))
 
     def publish(self, names, **options):

@@ -1,0 +1,102 @@
+#!/usr/bin/env python3
+"""Checks that a file unpacks as executable just when it was uploaded as executable."""
+import json
+import stat
+import subprocess
+import sys
+import tarfile
+import tempfile
+from contextlib import chdir
+from pathlib import Path
+
+sys.dont_write_bytecode = True
+from support.command import B, C, D, E, check_folder, fails, publish, succeeds
+from support.proxy import Proxy
+from support.server import Server
+
+BOTH = ["art", "math"]
+SYSTEM = {"os/sh": B, "os/conf": C}
+ART, MATH = SYSTEM | {"bin/paint": D}, SYSTEM | {"graph": E}
+PROGRAMS = ["bin/paint", "os/sh"]
+
+
+def modes_in(stream):
+    with tarfile.open(fileobj=stream, mode="r|") as archive:
+        return {file.name: file.mode for file in archive}
+
+
+def unpacked_modes(folder, name):
+    """Unpacks a setup from a technician's folder, as README.md shows."""
+    setups = json.loads(Path(folder, "visit.json").read_bytes())["setups"]
+    [layers] = [setup["layers"] for setup in setups if setup["name"] == name]
+    laptop = Path(tempfile.mkdtemp(dir="."))
+    for layer in layers:
+        subprocess.run(["tar", "-xf", Path(folder, f"{layer}.tar"), "-C", laptop], umask=0o022, check=True)
+    files = filter(Path.is_file, laptop.rglob("*"))
+    return {file.relative_to(laptop).as_posix(): stat.S_IMODE(file.stat().st_mode) for file in files}
+
+
+def marked_setups(server):
+    publish(server, marked=PROGRAMS, art=ART, math=MATH)
+    layers = [layer["id"] for layer in server.visit(BOTH)["fetch"]]
+    assert list(modes_in(server.top_up(layers)).values()) == [0o644] * 4
+    assert succeeds("bag", *BOTH) == 7_680
+    check_folder(server, "bag", BOTH)
+    assert succeeds("bag", *BOTH) == 0
+
+    # A content that's held with a mark is needed without one, and the other way around.
+    long_path = "bin/" + "x" * 150
+    publish(server, marked=PROGRAMS + [long_path], art=ART | {"doc/paint.txt": D, long_path: E})
+    assert succeeds("bag", *BOTH) == 0
+    check_folder(server, "bag", BOTH)
+    programs = dict.fromkeys(PROGRAMS + [long_path], 0o755)
+    assert unpacked_modes("bag", "art") == programs | {"doc/paint.txt": 0o644, "os/conf": 0o644}
+    assert succeeds("bag", *BOTH) == 0
+
+
+def changed_marks(server):
+    # A path that begins with a star mustn't be taken for a marked one.
+    files = {"run": B, "*run": B}
+    for run, marked in enumerate([[], ["run"], ["*run"], ["run", "*run"], []]):
+        publish(server, marked=marked, art=files)
+        assert succeeds("bag", "art", "--prune") == (2_560 if run == 0 else 0)
+        check_folder(server, "bag", ["art"])
+        assert unpacked_modes("bag", "art") == {path: 0o755 if path in marked else 0o644 for path in files}
+
+
+def broken_download(server):
+    publish(server, marked=PROGRAMS, art=ART, math=MATH)
+    with Proxy(3_000) as proxy:
+        assert "cut short" in fails("bag", *BOTH, url=proxy.url)
+    assert succeeds("bag", *BOTH) == 7_680 - 2_560
+    check_folder(server, "bag", BOTH)
+
+
+def with_mode(archive, at, mode):
+    """Gives the header at this offset another mode, and the checksum to go with it."""
+    block = bytearray(archive[at : at + 512])
+    block[100:107], block[148:156] = b"%07o" % mode, b" " * 8
+    block[148:155] = b"%06o\0" % sum(block)
+    return archive[:at] + block + archive[at + 512 :]
+
+
+def wrong_modes(server):
+    publish(server, marked=["a", "é"], art=dict.fromkeys(["a", "b", "é", "ü"], b"tea"))
+    succeeds("bag", "art")
+    [archive] = Path("bag").glob("*.tar")
+    intact = archive.read_bytes()
+
+    # The last two files each have an extended header before their own.
+    headers = {0: 0o755, 1_024: 0o644, 2_048: 0o644, 3_072: 0o755, 4_096: 0o644, 5_120: 0o644}
+    for at, right in headers.items():
+        assert with_mode(intact, at, right) == intact
+        for wrong in {0o644, 0o755, 0o700, 0o4755} - {right}:
+            archive.write_bytes(with_mode(intact, at, wrong))
+            assert succeeds("bag", "art", damaged=[archive.stem]) == 2_048
+            assert archive.read_bytes() == intact
+
+
+for scene in [marked_setups, changed_marks, broken_download, wrong_modes]:
+    Path(scene.__name__).mkdir()
+    with chdir(scene.__name__), Server() as server:
+        scene(server)
