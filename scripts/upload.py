@@ -2,10 +2,13 @@
 """Uploads a folder as a setup, sending only the contents that the store lacks.
 
     TOKEN=... scripts/upload.py URL SETUP FOLDER
+
+A file is marked as executable if its owner may execute it.
 """
 import hashlib
 import json
 import os
+import stat
 import sys
 import urllib.error
 import urllib.parse
@@ -39,10 +42,17 @@ def hash_of(path):
     return digest.hexdigest()
 
 
+def entry_for(path, folder, sha256):
+    entry = {"path": path.relative_to(folder).as_posix(), "sha256": sha256}
+    if path.stat().st_mode & stat.S_IXUSR:
+        entry["executable"] = True  # A false is left out, as it would use up the request's 64 MiB.
+    return entry
+
+
 def main(url, setup, folder):
     hashes = {path: hash_of(path) for path in files_in(Path(folder))}
     paths = {sha256: path for path, sha256 in hashes.items()}
-    files = [{"path": path.relative_to(folder).as_posix(), "sha256": hashes[path]} for path in hashes]
+    files = [entry_for(path, folder, sha256) for path, sha256 in hashes.items()]
     manifest = json.dumps({"files": files}).encode()
     setup_url = f"{url}/setups/{urllib.parse.quote(setup, safe='')}"
 

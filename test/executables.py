@@ -10,7 +10,7 @@ from contextlib import chdir
 from pathlib import Path
 
 sys.dont_write_bytecode = True
-from support.command import B, C, D, E, check_folder, fails, publish, succeeds
+from support.command import B, C, D, E, check_folder, fails, publish, succeeds, upload
 from support.proxy import Proxy
 from support.server import Server
 
@@ -96,7 +96,30 @@ def wrong_modes(server):
             assert archive.read_bytes() == intact
 
 
-for scene in [marked_setups, changed_marks, broken_download, wrong_modes]:
+def uploaded_folder(server):
+    def upload_and_publish():
+        assert upload("lab", "lab") == 0
+        server.publish(["lab"])
+        succeeds("bag", "lab")
+
+    Path("lab").mkdir()
+    expected = dict.fromkeys(["m755", "m700", "m4755"], 0o755) | dict.fromkeys(["m644", "m600", "m655"], 0o644)
+    for name in expected:
+        Path("lab", name).write_text(name)
+        Path("lab", name).chmod(int(name[1:], 8))
+    upload_and_publish()
+    [layer] = server.layers_of("lab")
+    assert modes_in(server.download(layer)) == unpacked_modes("bag", "lab") == expected
+
+    # Files with the same bytes each have their own mark, and a chmod alone is an update.
+    Path("lab", "copy").write_text("m755")
+    Path("lab", "m700").chmod(0o600)
+    Path("lab", "m600").chmod(0o500)
+    upload_and_publish()
+    assert unpacked_modes("bag", "lab") == expected | {"copy": 0o644, "m700": 0o644, "m600": 0o755}
+
+
+for scene in [marked_setups, changed_marks, broken_download, wrong_modes, uploaded_folder]:
     Path(scene.__name__).mkdir()
     with chdir(scene.__name__), Server() as server:
         scene(server)

@@ -4,7 +4,6 @@
 It then damages a content, and checks that its download breaks off.
 """
 import hashlib
-import os
 import random
 import subprocess
 import sys
@@ -12,9 +11,8 @@ from http.client import IncompleteRead
 from pathlib import Path
 
 sys.dont_write_bytecode = True
-from support.server import STAFF, Server
-
-UPLOAD = Path(__file__).resolve().parent.parent / "scripts" / "upload.py"
+from support.command import upload
+from support.server import Server
 
 BASE = {
     "os/kernel": random.Random(1).randbytes(20_000_000),
@@ -31,12 +29,6 @@ SETUPS = {
     "kiosk": {"apps": b"a file, where the others have a folder"},
     "blank": {},
 }
-
-
-def upload(name, folder):
-    command = [sys.executable, UPLOAD, os.environ["URL"], name, folder]
-    return subprocess.run(command, env=os.environ | {"TOKEN": STAFF}).returncode
-
 
 with Server() as server:
     for name, files in SETUPS.items():

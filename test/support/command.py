@@ -1,4 +1,4 @@
-"""Runs scripts/top_up.py, and looks at the folders that it fills."""
+"""Runs the commands in scripts/, and looks at the folders that top_up.py fills."""
 import hashlib
 import json
 import os
@@ -7,9 +7,10 @@ import subprocess
 import sys
 from pathlib import Path
 
-from .server import TECHNICIAN
+from .server import STAFF, TECHNICIAN
 
 SCRIPT = Path(__file__).resolve().parents[2] / "scripts" / "top_up.py"
+UPLOAD = SCRIPT.with_name("upload.py")
 
 # Their hashes are in the order C, D, E, A, B.
 A, B, C, D, E = b"a" * 1_000_000, b"b" * 1_000, b"c" * 2_000, b"d" * 600, b"e" * 100
@@ -21,6 +22,11 @@ def publish(server, marked=(), **setups):
         hashes = {content: server.put_content(content) for content in set(files.values())}
         server.put_setup(name, [(path, hashes[content]) for path, content in files.items()], marked=marked)
     server.publish(setups)
+
+
+def upload(name, folder):
+    command = [sys.executable, UPLOAD, os.environ["URL"], name, folder]
+    return subprocess.run(command, env=os.environ | {"TOKEN": STAFF}).returncode
 
 
 def samples(conf, paint="paint"):
