@@ -48,8 +48,15 @@ pub fn padding(size: Size) -> List<u8> {
   List.filled(size.round_up(block_size) - size, u8(0))
 }
 
+// The digits of the mode that tar gives a file. They're in the last block of its header.
+spec fn mode_in(header: [u8]) -> [u8] {
+  if header.size < block_size { return [] }
+  header[header.size - block_size..][100..107]
+}
+
 pub fn header(file: File) -> List<u8> {
   claim result.size == header_size(file)
+  claim mode_in(result) == (if file.executable { "0000755" } else { "0000644" }).bytes
 
   mode = if file.executable { executable_mode } else { plain_mode }
   if file.path.size <= max_plain_path and file.path.is_ascii() and file.size <= max_plain_size {
@@ -84,8 +91,8 @@ fn pax_record(key: Str, value: Str) -> Text {
 
 // Every file has root and 1970 for its owner and time.
 fn plain_header(name: Str, mode: Str, size: Size, kind: u8) -> List<u8> {
-  require name.size <= max_plain_path, size <= max_plain_size
-  claim result.size == block_size
+  require name.size <= max_plain_path, size <= max_plain_size, mode.size == 7
+  claim result.size == block_size and mode_in(result) == mode.bytes
 
   var block = List.filled(block_size, u8(0))
   put(edit block, 0, name)

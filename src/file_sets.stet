@@ -57,12 +57,17 @@ pub fn find_clash(paths: [Text]) -> Text? {
   none
 }
 
-// What sha256sum prints for these files, with its --binary form for the executable ones. Their star
-// takes the place of a space, so no path can pass for it.
+// What sha256sum prints for these files, with its --binary form for the executable ones.
 pub spec fn lines_for(files: [File]) -> [u8] {
   files.flat_map(
     file => file.sha256 + (if file.executable { " *" } else { "  " }) + file.path + "\n"
   )
+}
+
+// A marked file never has the same line as an unmarked one, however their paths are spelled.
+pub proof fn a_line_shows_the_mark(file: File, other: File) {
+  require lines_for([file]) == lines_for([other])
+  claim file.executable == other.executable
 }
 
 pub spec fn are_in_path_order(files: [File]) -> Bool {

@@ -44,6 +44,10 @@ fn show(_: SignedIn<Text>, request: Request, id: Digest) -> LayerView {
 }
 
 fn download(_: SignedIn<Text>, edit out: http.Stream, id: Digest, request: Request) {
+  claim before send_archive(_, _, files, bytes) {
+    any view(_, asked) returned made { asked == id and files == made.files and bytes == made.bytes }
+  }
+
   layer = database.read(request, state => view(state, id))
   send_archive(edit out, "{id}.tar", layer.files, layer.bytes)
 }
