@@ -141,6 +141,8 @@ fn difference(ids: [Digest], excluded: [Digest]) -> List<Digest> {
   var seen = Set.of(excluded), found = List<Digest>()
   for done, id in ids {
     invariant every other: Digest { seen.has(other) == (excluded.has(other) or found.has(other)) }
+
+    // The first claim holds of the ids that are done.
     invariant every other: Digest {
       found.has(other) == (ids[..done].has(other) and not excluded.has(other))
     }
