@@ -71,6 +71,29 @@ def largest_setups(server, content):
     assert run_command(server, "longest", names[0]) == 2_048
 
 
+def most_marks(server, _):
+    # With their marks, these paths all but fill the upload command's request.
+    for i in range(250_000):
+        path = Path("programs", f"{i // 1_000:03}", f"{i:064}{'program' * 12}.sh")
+        path.parent.mkdir(parents=True, exist_ok=True)
+        path.write_bytes(b"tea")
+
+    # Only the first run downloads anything, since the second only changes the marks.
+    for mode, downloaded in [(0o644, 2_048), (0o755, 0)]:
+        for path in Path("programs").glob("*/*"):
+            path.chmod(mode)
+        started = time.time()
+        assert command.upload("programs", "programs") == 0
+        print(f"upload command: {time.time() - started:.0f} s")
+        server.publish(["programs"])
+        assert run_command(server, "marked", "programs") == downloaded
+        [layer] = server.layers_of("programs")
+        with tarfile.open(fileobj=server.download(layer), mode="r|") as archive:
+            assert [file.mode for file in archive] == [mode] * 250_000
+    assert run_command(server, "marked", "programs") == 0
+    shutil.rmtree("programs")
+
+
 def most_contents(server, _):
     with ThreadPoolExecutor(16) as pool:
         hashes = list(pool.map(server.put_content, (b"%d" % i for i in range(252_000))))
@@ -129,7 +152,7 @@ def file_too_large_for_plain_tar(server, _):
     shutil.rmtree("image")
 
 
-for scene in [largest_setups, most_contents, most_setups, file_too_large_for_plain_tar]:
+for scene in [largest_setups, most_marks, most_contents, most_setups, file_too_large_for_plain_tar]:
     started = time.time()
     with Server() as server:
         scene(server, server.put_content(b"tea"))
