@@ -44,6 +44,26 @@ At the school, unpack one of the setups from that folder, with no network:
     for id in $(python3 -c "$layers" art < tmp/bag/visit.json); do tar -xf tmp/bag/$id.tar -C tmp/laptop; done
     diff -r tmp/art tmp/laptop
 
+## Marking a file as executable
+
+A marked file has mode 755 in its layer, and every other file has 644. No other permission is kept.
+scripts/upload.py marks a file just when its owner may execute it, so use `chmod u+x` to mark one and
+`chmod u-x` to take the mark off. Then upload and publish the setup again:
+
+    chmod u+x tmp/art/app
+    export TOKEN=change-this-staff-token
+    scripts/upload.py $URL art tmp/art
+    curl $URL/publications --oauth2-bearer $TOKEN --json '{"setups": ["art"]}'
+
+If you send `PUT /setups/:name` yourself, give the file `"executable": true`. Leaving that out is the
+same as `false`, and any other value gets 400.
+
+- Changing a mark replaces the file's layer, but adds nothing to a top-up.
+- Upload from a disk that keeps permissions. On a FAT stick or a network share, every file may look
+  executable, and on Windows only .exe, .com, .bat and .cmd files do.
+- Give technicians the current scripts/top_up.py before you publish a mark. A copy from before marks
+  fails on a marked layer, saying that its list of files doesn't match its id.
+
 ## The technicians' command
 
     TOKEN=... scripts/top_up.py URL FOLDER SETUP... [--prune]
@@ -65,7 +85,7 @@ layer's list of files, which it also gets, at about 100 bytes and the path for e
 | For staff | Body | Reply |
 |-|-|-|
 | `PUT /contents/:sha256` | A file's bytes | 204, or 400 `wrong_hash` |
-| `PUT /setups/:name` | `{"files": [{"path", "sha256"}]}` | The setup, or 409 with the `missing` hashes to upload first |
+| `PUT /setups/:name` | `{"files": [{"path", "sha256"}]}`, and optionally `executable` in a file | The setup, or 409 with the `missing` hashes to upload first |
 | `POST /publications` | `{"setups": [name]}`, and optionally `layer_limit` and `regroup` | `layer_count`, `bytes`, `new_bytes` and `bytes_without_sharing` |
 | `DELETE /setups/:name` | | 204. Its layers stay |
 
@@ -75,17 +95,18 @@ layer's list of files, which it also gets, at about 100 bytes and the path for e
 | `POST /top-ups` | `{"layers": [id], "held": [id]}`, and optionally `after` | An archive of the contents that are in `layers` and not in `held` |
 | `GET /setups/:name` | | `name`, `uploaded_version`, `published_version` and `layers` |
 | `GET /setups?from=&limit=` | | `layer_limit`, a page of `setups`, and `next`, to pass as `from` |
-| `GET /layers/:id` | | `id`, the archive's `bytes`, and its `files` |
+| `GET /layers/:id` | | `id`, the archive's `bytes`, and its `files`, with `"executable": true` on the marked ones |
 | `GET /layers/:id/tar` | | The archive |
 
 A refusal is `{"error", "message"}`, with a `field` if it's about one input, setup or path.
 `GET /healthz` needs no token. A layer's id, like a setup's version, is the SHA-256 of what
-`sha256sum` prints for its files, in the byte order of their paths.
+`sha256sum` prints for its files, in the byte order of their paths. A marked file's line is the one
+from `sha256sum --binary`, which has `*` in place of the second space.
 
-A top-up has each content once, named by its SHA-256, in ascending order. To go on with a broken
-one, pass the last hash that arrived whole as `after`. An unknown id in `held` is ignored, and the
-first in `layers` gets 404. A visit with `"top_up": true` also gives `top_up_bytes`, the length of
-the top-up for its `fetch` and `held`, and `sources`, the held layers that share a content with
+A top-up has each content once, named by its SHA-256, in ascending order and with mode 644. To go on
+with a broken one, pass the last hash that arrived whole as `after`. An unknown id in `held` is ignored,
+and the first in `layers` gets 404. A visit with `"top_up": true` also gives `top_up_bytes`, the length
+of the top-up for its `fetch` and `held`, and `sources`, the held layers that share a content with
 `fetch`. A source may be spare too, so keep it until the new layers are rebuilt.
 
 ## How layers are chosen
@@ -118,16 +139,20 @@ limit of 1 it gets 500 and publishes nothing.
 ## What's checked
 
 **Proved**
-- *Uploads.* The saved upload has just the paths and hashes that were sent, and its version is their
-  hash. No path comes twice, or is both a file and a folder. The checks on a list refuse it only for
-  such a clash, or for a content that's missing.
+- *Uploads.* The saved upload has just the paths, hashes and marks that were sent, and its version is
+  their hash. No path comes twice, or is both a file and a folder. The checks on a list refuse it only
+  for such a clash, or for a content that's missing.
 - *Exactness.* Whenever any route gives a setup new layers, they have each file of its latest upload
   once, and no other file. Grouping, merging and the rest of the planner are proved to give that.
 - *The limit.* After any change, every published setup is within the limit, and its layers are
   stored. The planner's greedy merging always has a pair to combine, and ends within the limit.
-- *Layers.* No route edits or removes a layer, or a file's path, hash or size. Each layer of a
+- *Layers.* No route edits or removes a layer, or a file's path, hash, size or mark. Each layer of a
   publication has the hash of its files as its id, and the size of their archive as its `bytes`. It's
   stored as it was planned, and listed with those files.
+- *Marks.* The two proofs above count a mark as part of its file, so a setup's layers have each file
+  marked as it was uploaded. A file's tar header has mode 755 if it's marked and 644 if it isn't, and
+  the same length either way. No entry of a top-up is marked. That a download is those headers, each
+  before its file's bytes, is only tested.
 - *Other setups.* Uploading a setup alters nobody's downloads. A removal or a publication alters
   only those of the setups that its request names. No route can alter one setup's downloads in a
   change that uploads or removes another, or take them away without removing the setup.
@@ -171,16 +196,21 @@ limit of 1 it gets 500 and publishes nothing.
 **Only tested**
 - Telling callers by their tokens, refusing bad paths, a publication's totals, what
   `GET /setups` and `GET /setups/:name` show, and writing the archives, which the system's tar unpacks.
+- That the system's tar gives unpacked files their modes, which files the upload command marks, and
+  that an `executable` other than `true` or `false` is refused.
+- That a store and a technician's folder from before marks work as they did.
 - That the routes accept valid requests, and that damage is caught before and during a download.
 - How much is saved, and two updates to the test district at a limit of 8. Adding three files to one
   setup is a small download. Changing one shared file replaces its layer, and tops up just that file.
 - That a rebuilt layer is the store's archive byte for byte. The command has its own code for
-  headers, and tests compare the two at each length of path where a header changes.
+  headers, and tests compare the two at each length of path where a header changes, with and without
+  a mark.
 - The rest of the command: damaged archives, cut connections, kills, a failed write, updates between
   runs, two runs at once and pruning. It has only been run on Linux, with Python 3.11.
 - Crashes, power cuts, a full disk, callers who race, and random histories against a plain model.
 - Size, by slow/largest.py: a file of 8 GiB, 1,000 setups in one publication, and 100 setups of
   250,000 files in another. Each publication took under 10 s, and the server about 1.2 GB of memory.
   A visit with `top_up` took under 1 s, for those 100 setups or for 250,000 different contents. The
-  command took up to 12 s and 310 MB for 250,000 files, and 35 s and 24 MB for the 8 GiB file.
+  command took up to 12 s and 320 MB for 250,000 files, marked or not, and 35 s and 24 MB for the
+  8 GiB file. The upload command took 9 s for 250,000 small marked files.
   test/long_lists.py lowers the limit for 10,000 small setups, and sends the largest visit and top-up.
