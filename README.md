@@ -149,10 +149,10 @@ limit of 1 it gets 500 and publishes nothing.
 - *Layers.* No route edits or removes a layer, or a file's path, hash, size or mark. Each layer of a
   publication has the hash of its files as its id, and the size of their archive as its `bytes`. It's
   stored as it was planned, and listed with those files.
-- *Marks.* The two proofs above count a mark as part of its file, so a setup's layers have each file
-  marked as it was uploaded. A file's tar header has mode 755 if it's marked and 644 if it isn't, and
-  the same length either way. No entry of a top-up is marked. That a download is those headers, each
-  before its file's bytes, is only tested.
+- *Marks.* A setup's layers have each file marked just as it was in the upload that was published. A
+  file's tar header has mode 755 if it's marked and 644 if it isn't, and the same length either way.
+  No entry of a top-up is marked. That a download is those headers, each before its file's bytes, is
+  only tested.
 - *Other setups.* Uploading a setup alters nobody's downloads. A removal or a publication alters
   only those of the setups that its request names. No route can alter one setup's downloads in a
   change that uploads or removes another, or take them away without removing the setup.
@@ -172,7 +172,8 @@ limit of 1 it gets 500 and publishes nothing.
 - They're about requests that finish. That one doesn't panic, or run out of time or memory, is only
   tested.
 - They go from a request that has been read to the values in its reply, and take the libraries' word
-  for the store. JSON and the bytes of a download are outside them, and so are the Python scripts.
+  for the store. JSON and the bytes of a download, but for a header's mode, are outside them, and so
+  are the Python scripts.
 - An upload's files and a layer's id and size are proved as of when they're worked out. They stay
   right because no file ever changes, which is proved by itself. Those two proofs, and that only the
   named setups are published, are about today's routes, and a new route would need its own.
