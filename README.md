@@ -140,49 +140,52 @@ limit of 1 it gets 500 and publishes nothing.
 
 **Proved**
 - *Uploads.* The saved upload has just the paths, hashes and marks that were sent, and its version is
-  their hash. No path comes twice, or is both a file and a folder. The checks on a list refuse it only
-  for such a clash, or for a content that's missing.
+  the hash of that list. No path comes twice, or is both a file and a folder. A well-formed list fails
+  its checks only for such a clash, or for a content that's missing.
 - *Exactness.* Whenever any route gives a setup new layers, they have each file of its latest upload
-  once, and no other file. Grouping, merging and the rest of the planner are proved to give that.
+  once, and no other file.
 - *The limit.* After any change, every published setup is within the limit, and its layers are
-  stored. The planner's greedy merging always has a pair to combine, and ends within the limit.
+  stored. Combining groups never gets stuck, and ends within the limit.
 - *Layers.* No route edits or removes a layer, or a file's path, hash, size or mark. Each layer of a
   publication has the hash of its files as its id, and the size of their archive as its `bytes`. It's
   stored as it was planned, and listed with those files.
 - *Marks.* A setup's layers have each file marked just as it was in the upload that was published. A
   file's tar header has mode 755 if it's marked and 644 if it isn't, and the same length either way.
-  No entry of a top-up is marked. That a download is those headers, each before its file's bytes, is
-  only tested.
+  No entry of a top-up is marked.
 - *Other setups.* Uploading a setup alters nobody's downloads. A removal or a publication alters
-  only those of the setups that its request names. No route can alter one setup's downloads in a
-  change that uploads or removes another, or take them away without removing the setup.
-- *Visits.* A visit is answered just when all of its setups are published, and gives each one's own
-  version and layers. `fetch` is the layers that are needed and not held, and `spare` is those that
-  are held and not needed, once each. Each size is that layer's, and `fetch_bytes` is their sum.
-- *Top-ups.* A top-up is worked out just when all of its `layers` are stored. It lists each content
-  that's in one of them, in none of `held` and past any `after`, and no other. Each comes once, named
-  by its hash, in ascending order, and the length is that of their archive.
-- *A visit's top-up.* If a visit asks, and only then, it gives the length of the top-up for its
-  `fetch` and `held`, and as `sources` just the held layers that share a content with `fetch`, once
-  each and in order. That length is the same later, unless a held layer was unknown and has since
-  been published.
+  only those of the setups that its request names. A published setup has downloads until it's removed.
+- *Visits.* A visit's list is worked out just when all of its setups are published. It gives each
+  one's own version and layers. `fetch` is the layers that are needed and not held, and `spare` is
+  those that are held and not needed, once each. Each size is that layer's, and `fetch_bytes` is
+  their sum.
+- *Top-ups.* A top-up is worked out just when all of its `layers` are stored. It lists just the
+  contents that are in those layers and in no held one, starting past `after` if that's given. Each
+  comes once, named by its hash, in ascending order, and the length is that of their archive.
+- *A visit's top-up.* A visit has `top_up_bytes` and `sources` just when it asks for them. The first is
+  the length of the top-up for its `fetch` and `held`. That stays the same later, unless a held layer
+  is first published in between. The second is just the held layers that share a content with
+  `fetch`, once each and in order.
 - *Callers.* Every route that saves anything is for staff only, and all but `/healthz` need a token.
+  That a token is taken for the right kind of caller, staff or technician, is only tested.
 
 **Where the proofs stop**
-- They're about requests that finish. That one doesn't panic, or run out of time or memory, is only
-  tested.
-- They go from a request that has been read to the values in its reply, and take the libraries' word
-  for the store. JSON and the bytes of a download, but for a header's mode, are outside them, and so
-  are the Python scripts.
-- An upload's files and a layer's id and size are proved as of when they're worked out. They stay
-  right because no file ever changes, which is proved by itself. Those two proofs, and that only the
-  named setups are published, are about today's routes, and a new route would need its own.
+- To the proofs, a file is a path, a hash, a size and a mark. They don't cover its bytes, on the disk
+  or in a download. Those are checked as it runs, and putting headers and bytes together into an
+  archive is only tested.
+- They say that a reply is right, and not that you'll get one. That a valid request is accepted, and
+  doesn't panic or run out of time or memory, is only tested.
+- They leave out reading and writing JSON, and both Python scripts. They trust Stet's libraries to
+  keep what's saved.
+- An upload's files, and a layer's id and size, are proved right when they're worked out. They stay
+  right because no file ever changes, which has its own proof.
+- Three things are proved only of today's routes, so a new route would need its own proof: what an
+  upload saves, a layer's id and size, and that only the named setups are published.
 - They start from an empty store, and don't look again at rows that an older release saved.
 
 **Checked as it runs**
-- The proof of exactness doesn't assume that equal hashes mean equal files. It rests on comparisons
-  in each publication: that each upload is still the one that was planned for, that two layers with
-  one id are the same, and that a reused layer has no file twice.
+- The proof of exactness rests on three checks in each publication, which publishes nothing if one
+  fails: each upload is still the one that was planned for, two layers with one id have the same
+  files, and a reused layer has no file twice.
 - Unless it regroups, a publication never replaces layers that are of the setup's latest upload and
   within the limit, even if publications overlap. It's proved to check that, and gets 409 otherwise.
   That a publication which runs alone passes the check is only tested.
@@ -195,12 +198,12 @@ limit of 1 it gets 500 and publishes nothing.
   checks a new layer's list of files against its id, and its archive's size against the visit's.
 
 **Only tested**
-- Telling callers by their tokens, refusing bad paths, a publication's totals, what
-  `GET /setups` and `GET /setups/:name` show, and writing the archives, which the system's tar unpacks.
+- Refusing bad paths, a publication's totals, what `GET /setups` and `GET /setups/:name` show, and
+  that the system's tar unpacks the archives.
 - That the system's tar gives unpacked files their modes, which files the upload command marks, and
   that an `executable` other than `true` or `false` is refused.
 - That a store and a technician's folder from before marks work as they did.
-- That the routes accept valid requests, and that damage is caught before and during a download.
+- That damage is caught before and during a download.
 - How much is saved, and two updates to the test district at a limit of 8. Adding three files to one
   setup is a small download. Changing one shared file replaces its layer, and tops up just that file.
 - That a rebuilt layer is the store's archive byte for byte. The command has its own code for
