@@ -1,5 +1,82 @@
 # Reviews
 
+## 2027-01-09, a second review, at d030a85
+Two bugs, both in how the technicians' command goes on after a failed run. None was found in the
+server. The code hasn't changed since the review below, so that one's bug is still open too.
+
+### Bug 1: a top-up that's too large for one file leaves the folder stuck, even for fewer setups
+This is for a disk that limits a file's size, as a FAT32 stick does. No such disk could be mounted,
+so each run here had a file size limit of 4 GiB less a byte, which is FAT32's.
+
+1. Upload `art` and `math`, each with 250 different files of 10 MB, and publish them. Each gets one
+   layer of 2.5 GB.
+2. Run `scripts/top_up.py URL stick art math`. It fails with `File too large`.
+3. Run it again. Then run it for `art` alone, and for `math` alone with `--prune`.
+
+**Right answer.** At least the runs for one setup succeed, as they do without step 2. Each archive
+fits, and the disk has room. README.md says to run the command again after a failure, and NOTES.md
+says that the next run goes on "even if it names other setups". Neither says that a whole top-up has
+to fit in one file.
+
+**What it did.** Every run failed with `Failed: [Errno 27] File too large`, naming no file. The folder
+had no archive, and looked empty, but held a hidden `.top-up.arrived` of 4 GiB. Once that was deleted
+by hand, a run for `art` and then one for both succeeded under the same limit.
+
+### Bug 2: going on after two cut connections takes minutes, if a setup is then added
+It looks like the bug in the review below, but nothing is deleted, damaged or updated, so a fix for
+that one should be tried on this too.
+
+1. Upload `art`, `math` and `music`, and publish them together. Each has 20,000 shared files `os/fN`
+   that hold `os N`, for N from 0, and an empty file such as `art/empty`. Each also has its own files,
+   such as `art/fN` with `art N`: 20,000 for `art`, and 10,000 for each of the others.
+2. Run `scripts/top_up.py URL bag art`, and cut the connection after 38,912,000 bytes of top-up.
+3. Run it for `art math`, and cut the connection after 8,192,000 bytes of top-up.
+4. Run it for `art math music`.
+
+**Right answer.** About as fast as that run in an empty folder, which took 2.7 s and downloaded 61 MB,
+since this one has less to download. Step 4 without `music` took 1.4 s.
+
+**What it did.** It took 222 s on the loopback address, in 3,993 top-up requests. It printed 16,381,952
+bytes, but about 405 MB crossed the loopback interface. The archives were right.
+
+### For the owner to decide
+Each of these was tried, and none is in the list below.
+- **An updated Python file can go on running as the old one.** Times aren't kept, so every version of
+  a file unpacks with the same time. `LIMIT = 1` in lib.py was imported, changed to `LIMIT = 2`, and
+  unpacked over the old folder. Python still gave 1, since its cache goes by a file's time and size.
+  README.md doesn't say to unpack only into an empty folder.
+- **A backup that's copied while the server runs can lack contents.** With contents/ copied before an
+  upload and the rest after its publication, the copy started and listed the setup, but the
+  technician got 500. README.md doesn't say to stop the server, or to copy contents/ last.
+- **A store file that's cut short loses setups with little warning.** With half of its journal gone,
+  as after a broken copy, the server started with 3 of 10 setups. Its log spoke only of 24 bytes that
+  weren't complete. An empty or missing journal file was refused.
+- **A run for another setup throws away a broken download.** After a cut at 29 MB of 30 MB, a run for
+  a tiny setup succeeded, and the next run for the first downloaded all 30 MB.
+- **`regroup` keeps a layer that an unnamed setup also has,** though README.md says that it ignores
+  present layers. Three setups had one layer each, and two had an identical spare setup. Regrouping
+  the three at a limit of 8 shared nothing (3.0 MB). Naming the spares too gave 1.0 MB.
+- **scripts/upload.py doesn't say which file's name was refused.** For a Mac's `Icon` with a carriage
+  return, or systemd's `system-systemd\x2dcryptsetup.slice`, the whole upload gets "files[15].path:
+  must be a relative path". Staff never see that list, and the path is relative. It also gets 400 for
+  a URL that ends in `/`, which scripts/top_up.py is written to accept.
+- **An empty folder replaces a setup's upload without warning,** as when a share isn't mounted.
+
+### What else was tried, and was right
+- Downloads with `Range`, `HEAD`, conditional headers, compression and HTTP/1.0, and a content that had
+  grown by just the rest of its archive. No damaged download seemed complete.
+- An upload and a download at 100 KB a second, for 88 s and 111 s. 300 abandoned uploads and 300
+  abandoned downloads left no file or open handle, and a content that couldn't be written got 503.
+- 210 setups of 250,000 files, with 12 uploads, 24 commands, 40 visits or 40 downloads at once, and
+  then a kill and a restart. Paths that are 2,040 folders deep.
+- 40 downloads of a 250,000-file layer with 1 GiB of memory. Nine began, the rest got 503, and the
+  server stayed up.
+- Paging through setups across a restart and removals, and repeats with an `Idempotency-Key`.
+- `DATA`, contents/ and an uploaded folder reached through links, and a name that isn't UTF-8.
+- A small run of both commands on Python 3.8 and 3.13.
+
+Nothing was tried on Windows, a Mac, a real FAT or full disk, or with another tar.
+
 ## 2027-01-09, at 5b8915a
 One bug, in the technicians' command. None was found in the server.
 
