@@ -1,9 +1,7 @@
 # Notes
 
 ## Open questions about the spec
-- **What should the upload command mark on Windows?** A file there has no owner's execute bit. The
-  command goes by what Python reports, which marks just the names that end in `.exe`, `.com`, `.bat`
-  or `.cmd`. So a setup for Linux or Mac laptops has to be uploaded from one of those systems.
+None.
 
 ## Rules that must always hold
 1. A setup's layers unpack to exactly the paths and bytes that were uploaded for it. Nothing is
@@ -35,6 +33,8 @@
 - Changing only a mark changes the file, so it gives a new version and new layers, but adds nothing
   to a top-up. Setups that mark a file differently share its content, and not a layer that has it.
 - The upload command marks a file just when its owner may execute it, whoever runs the command.
+- On Windows it marks just the names that end in `.exe`, `.com`, `.bat` or `.cmd`, so a setup for Linux
+  or Mac laptops is uploaded from one of those systems.
 - The laptops run several systems, so paths are compared byte for byte, and staff answer for names
   that suit theirs. `Readme` beside `README`, `CON` and a name of over 255 bytes are all accepted.
 - The store deletes no layer or content. It refuses new data once memory is three quarters full.
