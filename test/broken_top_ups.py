@@ -1,7 +1,6 @@
 #!/usr/bin/env python3
 """Breaks runs of scripts/top_up.py, and checks what they leave and what the next run downloads."""
 import hashlib
-import resource
 import shutil
 import sys
 import time
@@ -9,17 +8,12 @@ from contextlib import chdir, suppress
 from pathlib import Path
 
 sys.dont_write_bytecode = True
-from support.command import A, B, C, E, check_folder, fails, flip, is_sound, layer_with, publish
+from support.command import A, B, C, E, check_folder, cut, fails, flip, is_sound, layer_with, publish
 from support.command import samples, snapshot, start, succeeds
 from support.proxy import Proxy
 from support.server import Server
 
 BOTH = ["art", "math"]
-
-
-def cut(folder, names, limit):
-    with Proxy(limit) as proxy:
-        assert "cut short" in fails(folder, *names, url=proxy.url)
 
 
 def in_order(contents):
@@ -112,11 +106,7 @@ def full_disk(server):
     succeeds("full", *BOTH)
     before, old_system = snapshot("full"), layer_with("full", B)
     publish(server, **samples(C))
-
-    def limit_files():
-        resource.setrlimit(resource.RLIMIT_FSIZE, (500_000, 500_000))
-
-    assert "too large" in fails("full", *BOTH, "--prune", preexec_fn=limit_files)
+    assert "too large" in fails("full", *BOTH, "--prune", max_file=500_000)
     assert before.items() <= snapshot("full").items()
     assert all(is_sound(server, archive) for archive in Path("full").glob("*.tar"))
     assert succeeds("full", *BOTH) == 0

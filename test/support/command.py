@@ -3,10 +3,13 @@ import hashlib
 import json
 import os
 import re
+import resource
 import subprocess
 import sys
+from concurrent.futures import ThreadPoolExecutor
 from pathlib import Path
 
+from .proxy import Proxy
 from .server import STAFF, TECHNICIAN
 
 SCRIPT = Path(__file__).resolve().parents[2] / "scripts" / "top_up.py"
@@ -19,7 +22,9 @@ A, B, C, D, E = b"a" * 1_000_000, b"b" * 1_000, b"c" * 2_000, b"d" * 600, b"e" *
 def publish(server, marked=(), **setups):
     """Each setup is a dict of paths and their bytes. `marked` is the paths that are executable."""
     for name, files in setups.items():
-        hashes = {content: server.put_content(content) for content in set(files.values())}
+        contents = set(files.values())
+        with ThreadPoolExecutor(8) as pool:
+            hashes = dict(zip(contents, pool.map(server.put_content, contents)))
         server.put_setup(name, [(path, hashes[content]) for path, content in files.items()], marked=marked)
     server.publish(setups)
 
@@ -34,7 +39,10 @@ def samples(conf, paint="paint"):
     return {"art": system | {paint: D}, "math": system | {"graph": E, "demo": D}}
 
 
-def start(folder, *words, url=None, token=TECHNICIAN, **options):
+def start(folder, *words, url=None, token=TECHNICIAN, max_file=None, **options):
+    """`max_file` is the size of the largest file that it may write."""
+    if max_file is not None:
+        options["preexec_fn"] = lambda: resource.setrlimit(resource.RLIMIT_FSIZE, (max_file, max_file))
     command = [sys.executable, SCRIPT, url or os.environ["URL"], folder, *words]
     pipes = {"stdout": subprocess.PIPE, "stderr": subprocess.PIPE, "text": True}
     return subprocess.Popen(command, env=os.environ | {"TOKEN": token}, **pipes, **options)
@@ -55,6 +63,11 @@ def fails(folder, *words, **options):
     printed, errors = process.communicate()
     assert process.returncode == 1 and not printed and "Traceback" not in errors, errors
     return errors
+
+
+def cut(folder, names, limit):
+    with Proxy(limit) as proxy:
+        assert "cut short" in fails(folder, *names, url=proxy.url)
 
 
 def snapshot(folder, pattern="*"):

@@ -16,6 +16,7 @@ class Proxy(ThreadingHTTPServer):
         super().__init__(("127.0.0.1", 0), Handler)
         self.url, self.limit, self.stalls = f"http://127.0.0.1:{self.server_port}", limit, stalls
         self.top_ups = []  # The contents in each whole top-up, however much of it was passed on.
+        self.sent = 0  # The bytes in those, which is what the store sent.
         self.has_stalled, self.is_done = threading.Event(), threading.Event()
 
     def __enter__(self):
@@ -39,6 +40,7 @@ class Handler(BaseHTTPRequestHandler):
         if self.path == "/top-ups":
             with tarfile.open(fileobj=io.BytesIO(body)) as archive:
                 proxy.top_ups.append([archive.extractfile(file).read() for file in archive])
+            proxy.sent += len(body)
             passed = body[: proxy.limit]
             proxy.limit -= len(passed)
 

@@ -1,0 +1,65 @@
+#!/usr/bin/env python3
+"""Checks that going on after a failed run costs no more than that run would in an empty folder.
+
+Here the setups have a hundredth of their files. slow/going_on_in_full.py has them all, and times the runs.
+"""
+import shutil
+import sys
+from contextlib import chdir
+from pathlib import Path
+
+sys.dont_write_bytecode = True
+from support.command import check_folder, cut, fails, flip, publish, succeeds
+from support.proxy import Proxy
+from support.server import Server
+
+
+def numbered(folder, word, count):
+    """Each of these takes 1,024 bytes of a top-up."""
+    return {f"{folder}/f{i}": f"{word} {i}".encode() for i in range(count)}
+
+
+def finish(server, folder, names, expected, damaged=()):
+    with Proxy() as proxy:
+        downloaded = succeeds(folder, *names, url=proxy.url, damaged=damaged)
+    assert (len(proxy.top_ups), proxy.sent) == (1, expected), (len(proxy.top_ups), proxy.sent, expected)
+    assert downloaded == expected <= server.visit(names, top_up=True)["top_up_bytes"]
+    check_folder(server, folder, names, [f"{layer}.tar" for layer in damaged])
+
+
+def lost_archive(server, scale, finish):
+    publish(server, art=numbered("app-1", "old", 500 * scale))
+    succeeds("deleted", "art")
+    shutil.copytree("deleted", "damaged")
+    [old] = server.layers_of("art")
+    publish(server, art=numbered("app-2", "old", 500 * scale) | numbered("app-2", "new", 50 * scale))
+
+    assert "too large" in fails("deleted", "art", max_file=400_000 * scale)
+    Path("deleted", f"{old}.tar").unlink()
+    finish(server, "deleted", ["art"], 450 * scale * 1_024 + 1_024)
+
+    cut("damaged", ["art"], 46_080 * scale)
+    flip(Path("damaged", f"{old}.tar"), 513)
+    finish(server, "damaged", ["art"], 455 * scale * 1_024 + 1_024, damaged=[old])
+
+
+def added_setup(server, scale, finish):
+    counts = {"art": 200 * scale, "math": 100 * scale, "music": 100 * scale}
+    system = numbered("os", "os", 200 * scale)
+    publish(server, **{name: system | {f"{name}/empty": b""} | numbered(name, name, counts[name]) for name in counts})
+    cut("bag", ["art"], 389_120 * scale)
+    cut("bag", ["art", "math"], 81_920 * scale)
+
+    # The empty content takes 512 bytes. It arrives in the first run, so that is cut inside a content.
+    finish(server, "bag", list(counts), (600 - 380 - 80) * scale * 1_024 + 1_024 + 1_024)
+
+
+def run_all(scale, finish):
+    for scene in [lost_archive, added_setup]:
+        Path(scene.__name__).mkdir()
+        with chdir(scene.__name__), Server() as server:
+            scene(server, scale, finish)
+
+
+if __name__ == "__main__":
+    run_all(1, finish)
