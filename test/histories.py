@@ -1,0 +1,111 @@
+#!/usr/bin/env python3
+"""Takes a technician's folder through random updates, broken runs and damage, and checks every run."""
+import random
+import sys
+import tarfile
+from contextlib import chdir
+from pathlib import Path
+
+sys.dont_write_bytecode = True
+from support.command import flip, is_sound, publish, start
+from support.proxy import Proxy
+from support.server import Server
+
+NAMES = ["art", "math", "music"]
+
+
+def files_in(archive):
+    with tarfile.open(archive) as opened:
+        return [(file.name, opened.extractfile(file).read()) for file in opened]
+
+
+class History:
+    def __init__(self, server, seed):
+        self.server, self.rng, self.folder = server, random.Random(seed), Path("bag")
+        self.contents = [self.rng.randbytes(self.rng.randint(16, 1_500)) for _ in range(300)]
+        self.published = {}  # Each setup's files.
+        self.arrived = set()  # The contents that have arrived whole since a run last succeeded.
+        self.update(NAMES)
+
+    def some_names(self):
+        return self.rng.sample(NAMES, self.rng.randint(1, len(NAMES)))
+
+    def some_files(self, folder):
+        return {f"{folder}/{i}": self.rng.choice(self.contents) for i in range(self.rng.randint(5, 25))}
+
+    def archives(self):
+        return sorted(self.folder.glob("*.tar"))
+
+    def update(self, names=None):
+        system = self.some_files("os")
+        setups = {name: system | self.some_files(name) for name in names or self.some_names()}
+        publish(self.server, **setups)
+        self.published |= setups
+
+    def delete_archive(self):
+        if archives := self.archives():
+            self.rng.choice(archives).unlink()
+
+    def damage_archive(self):
+        if archives := self.archives():
+            archive = self.rng.choice(archives)
+            flip(archive, self.rng.randrange(archive.stat().st_size))
+
+    def damage_arrived_content(self):
+        for content in self.rng.sample(sorted(self.arrived), min(3, len(self.arrived))):
+            self.arrived.remove(content)
+            for file in self.folder.glob(".top-up.*"):
+                file.write_bytes(file.read_bytes().replace(content, bytes(len(content))))
+
+    def cut_run(self):
+        self.run(cut_at=self.rng.randrange(30_000))
+
+    def run(self, cut_at=1 << 60):
+        names, is_pruning = self.some_names(), self.rng.random() < 0.2
+        needed = {content for name in names for content in self.published[name].values()}
+        sound = [archive for archive in self.archives() if is_sound(self.server, archive)]
+        lacking = needed - self.arrived - {content for archive in sound for _, content in files_in(archive)}
+        with Proxy(cut_at) as proxy:
+            process = start(self.folder, *names, *["--prune"] * is_pruning, url=proxy.url)
+            _, errors = process.communicate()
+
+        # The store is asked for one top-up at most, which has just the contents that are lacking.
+        assert len(proxy.top_ups) == bool(lacking), f"{len(proxy.top_ups)} top-ups"
+        sent = [content for top_up in proxy.top_ups for content in top_up]
+        assert sorted(sent) == sorted(lacking), f"{len(sent)} contents were sent for {len(lacking)}"
+
+        # A run fails only if it's cut.
+        if proxy.sent > cut_at:
+            assert process.returncode == 1 and "cut short" in errors, errors
+            self.arrived |= set(whole_within(sent, cut_at))
+        else:
+            assert process.returncode == 0, errors
+            self.arrived = set()
+            self.check_finished(names)
+
+    def check_finished(self, names):
+        assert not list(self.folder.glob(".*"))
+        for layer in self.server.visit(names)["fetch"]:
+            assert is_sound(self.server, self.folder / f"{layer['id']}.tar")
+
+    def take_step(self):
+        mishaps = [self.delete_archive, self.damage_archive, self.damage_arrived_content]
+        self.rng.choice([self.update, self.run] * 2 + [self.cut_run] * 4 + mishaps)()
+
+
+def whole_within(top_up, size):
+    at = 0
+    for content in top_up:
+        if at + 512 + len(content) <= size:
+            yield content
+        at += 512 + len(content) + -len(content) % 512
+
+
+for seed in range(int(sys.argv[1]) if sys.argv[1:] else 5):
+    Path(f"seed{seed}").mkdir()
+    with chdir(f"seed{seed}"), Server() as server:
+        print("seed", seed)
+        history = History(server, seed)
+        for _ in range(40):
+            history.take_step()
+        history.run()
