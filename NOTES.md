@@ -15,9 +15,9 @@ None.
    me fetch a layer twice, one that I hold, or one that I don't need. It gives each setup's own
    layers and the true sizes, and calls a layer spare just when I hold it and don't need it.
 6. Only imaging staff can change anything, and only they and technicians can read anything.
-7. Without `after`, a top-up and the layers that I hold have every content of the layers that I asked
-   for. It never has a content twice, one that I hold, or one that I don't need, and its length is
-   what my visit said, unless a held layer was first published in between.
+7. Without `after`, `skip` or `through`, a top-up and the layers that I hold have every content of
+   the layers that I asked for. It never has a content twice, one that I hold, or one that I don't
+   need, and its length is what my visit said, unless a held layer was first published in between.
 8. A layer that the command rebuilds is, byte for byte, the archive that the store sends for that id.
 9. A file unpacks as executable just when it was uploaded as executable.
 
@@ -62,7 +62,7 @@ None.
 - A layer's download that breaks off starts again from the beginning. A top-up can go on after its
   last whole content.
 - A top-up's request may be 32 MiB, which fits the longest `held` that a visit takes together with
-  the longest `fetch` that it gives.
+  the longest `fetch` that it gives, and 100,000 contents in `skip`.
 - A top-up may be shorter than its visit said, if a held layer was first published in between.
   Sending the visit's `sources` as `held` avoids that, and the command does.
 - In a technician's folder, any file that's named by 64 hex digits in lower case and `.tar` is the

@@ -92,7 +92,7 @@ layer's list of files, which it also gets, at about 100 bytes and the path for e
 | For technicians and staff | Body | Reply |
 |-|-|-|
 | `POST /visits` | `{"setups": [name], "held": [id]}`, and optionally `top_up` | Each of the `setups` with its layers, the layers to `fetch`, `fetch_bytes`, and the held layers that are `spare` |
-| `POST /top-ups` | `{"layers": [id], "held": [id]}`, and optionally `after` | An archive of the contents that are in `layers` and not in `held` |
+| `POST /top-ups` | `{"layers": [id], "held": [id]}`, and optionally `after`, `skip` and `through` | An archive of the contents that are in `layers` and not in `held` |
 | `GET /setups/:name` | | `name`, `uploaded_version`, `published_version` and `layers` |
 | `GET /setups?from=&limit=` | | `layer_limit`, a page of `setups`, and `next`, to pass as `from` |
 | `GET /layers/:id` | | `id`, the archive's `bytes`, and its `files`, with `"executable": true` on the marked ones |
@@ -104,10 +104,13 @@ A refusal is `{"error", "message"}`, with a `field` if it's about one input, set
 from `sha256sum --binary`, which has `*` in place of the second space.
 
 A top-up has each content once, named by its SHA-256, in ascending order and with mode 644. To go on
-with a broken one, pass the last hash that arrived whole as `after`. An unknown id in `held` is ignored,
-and the first in `layers` gets 404. A visit with `"top_up": true` also gives `top_up_bytes`, the length
-of the top-up for its `fetch` and `held`, and `sources`, the held layers that share a content with
-`fetch`. A source may be spare too, so keep it until the new layers are rebuilt.
+with a broken one, pass the last hash that arrived whole as `after`. `skip` lists any other contents to
+leave out, and `through` leaves out every hash past it, so that a long `skip` can be spread over several
+requests. An unknown hash in `held` or `skip` is ignored, and the first in `layers` gets 404.
+
+A visit with `"top_up": true` also gives `top_up_bytes`, the length of the top-up for its `fetch` and
+`held`, and `sources`, the held layers that share a content with `fetch`. A source may be spare too, so
+keep it until the new layers are rebuilt.
 
 ## How layers are chosen
 
@@ -159,8 +162,9 @@ limit of 1 it gets 500 and publishes nothing.
   those that are held and not needed, once each. Each size is that layer's, and `fetch_bytes` is
   their sum.
 - *Top-ups.* A top-up is worked out just when all of its `layers` are stored. It lists just the
-  contents that are in those layers and in no held one, starting past `after` if that's given. Each
-  comes once, named by its hash, in ascending order, and the length is that of their archive.
+  contents that are in those layers and in no held one, leaving out those in `skip`, up to `after` or
+  past `through`. Each comes once, named by its hash, in ascending order, and the length is that of
+  their archive.
 - *A visit's top-up.* A visit has `top_up_bytes` and `sources` just when it asks for them. The first is
   the length of the top-up for its `fetch` and `held`. That stays the same later, unless a held layer
   is first published in between. The second is just the held layers that share a content with

@@ -643,10 +643,24 @@ test "nothing can be read without a known token" {
   })
 }
 
-data SentTopUp is json.Json { layers: List<Text>, held: List<Text> = [], after: Text? = none }
+data SentTopUp {
+  layers: List<Text>,
+  held: List<Text> = [],
+  after: Text? = none,
+  skip: List<Text> = [],
+  through: Text? = none,
+}
 
-fn top_up(layers: [Text], held: [Text], after: Text? = none) -> Reply {
-  technician().post("/top-ups", json.encode(SentTopUp { layers, held, after }))
+SentTopUp is json.Json { omits_defaults = true }
+
+fn top_up(
+  layers: [Text],
+  held: [Text],
+  after: Text? = none,
+  skip: [Text] = [],
+  through: Text? = none,
+) -> Reply {
+  technician().post("/top-ups", json.encode(SentTopUp { layers, held, after, skip, through }))
 }
 
 // What a top-up of these contents, in this order, unpacks to.
@@ -664,6 +678,8 @@ table Sample | size: Size {
 }
 
 fn Sample.content(self) -> Text { @name.repeat(@size) }
+
+fn Sample.hash(self) -> Text { hash_of(@content()) }
 
 fn has_just(reply: Reply, samples: [Sample]) -> Bool {
   unpack(reply.bytes()) == named_by_hash(samples.map(sample => sample.content()))
@@ -704,6 +720,22 @@ test "a top-up goes on after any hash" {
     }
 
     expect top_up(ids, [], hash_of(Sample.b.content())).bytes() == List.filled(1024, u8(0))
+  })
+}
+
+test "a top-up skips any contents, and can end at any hash" {
+  with_server(() => {
+    ids = publish_samples(:b)
+    (a, b, c, e) = (Sample.a.hash(), Sample.b.hash(), Sample.c.hash(), Sample.e.hash())
+
+    // The store doesn't have c.
+    expect has_just(top_up(ids, [], skip: [a, c, e, a]), [:d, :b])
+    expect has_just(top_up(ids, [], through: e), [:d, :e])
+    expect has_just(top_up(ids, [], through: "8".repeat(64)), [:d, :e])
+    expect has_just(top_up(ids, [], Sample.d.hash(), [a], b), [:e, :b])
+    expect has_just(top_up(ids, [], e, [], e), []) and has_just(top_up(ids, [], b, [], e), [])
+    expect top_up(ids, [], skip: ["zz"]).status() == 400
+    expect top_up(ids, [], through: "zz").status() == 400
   })
 }
 
@@ -835,7 +867,10 @@ test "a top-up is what the layers' own downloads say is lacking" (
     expect top_up(fetch, sources).bytes() == sent
 
     for i, file in lacking {
-      expect unpack(top_up(fetch, held, file.cut('=').0).bytes()) == lacking[i + 1..]
+      hash = Text(file.cut('=').0)
+      expect unpack(top_up(fetch, held, hash).bytes()) == lacking[i + 1..]
+      expect unpack(top_up(fetch, held, through: hash).bytes()) == lacking[..i + 1]
+      expect unpack(top_up(fetch, held, skip: [hash]).bytes()) == lacking.filter(it => it != file)
     }
   })
 }

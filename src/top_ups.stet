@@ -13,13 +13,22 @@ import ./state { database, FileId, State }
 
 // It's a POST because the lists can be too long for an address. It saves nothing.
 pub fn add_routes(edit router: http.Router<Text>) {
-  // The body has room for a visit's 16 MiB of held layers, and the 100,000 in its longest `fetch`.
+  // The body has room for a visit's 16 MiB of held layers, the 100,000 in its longest `fetch`, and
+  // 100,000 contents to skip.
   large = http.Options { max_body: 32 << 20, memory: 4 << 30, cpu: 60s }
   router.with(large, group => group.stream("POST /top-ups", download))
 }
 
-// `after` is the last content that arrived whole, in a download that broke off.
-pub data Wanted is Json { layers: List<Digest>, held: List<Digest> = [], after: Digest? = none }
+// The last three fields are for going on after a download broke off. They leave out the contents up
+// to `after`, those in `skip`, and those past `through`. With `through`, a `skip` that's too long
+// for one request can be spread over several.
+pub data Wanted is Json {
+  layers: List<Digest>,
+  held: List<Digest> = [],
+  after: Digest? = none,
+  skip: List<Digest> = [],
+  through: Digest? = none,
+}
 
 // Each file's path is its hash, and `bytes` is the size of their archive.
 pub data TopUp { files: List<File>, bytes: Size }
@@ -53,7 +62,9 @@ spec fn is_in(state: State, ids: [Digest], sha256: Digest) -> Bool {
 spec fn is_lacking(state: State, wanted: Wanted, sha256: Digest) -> Bool {
   is_in(state, wanted.layers, sha256)
     and not is_in(state, wanted.held, sha256)
-    and if wanted.after is some(last) { sha256 > last }
+    and not wanted.skip.has(sha256)
+    and (if wanted.after is some(last) { sha256 > last })
+    and (if wanted.through is some(last) { sha256 <= last })
 }
 
 spec fn are_ascending(hashes: [Digest]) -> Bool {
@@ -82,11 +93,13 @@ pub fn plan(state: State, wanted: Wanted) -> TopUp {
   claim if succeeds { result.answers(state, wanted) }
 
   // Nobody is left unable to rebuild a layer, and nobody downloads a content twice.
-  claim if succeeds and wanted.after is none {
+  claim if succeeds and wanted.after is none and wanted.through is none {
     every id in wanted.layers {
       every sha256: Digest {
         if has_content(state, id, sha256) {
-          result.contents().has(sha256) or is_in(state, wanted.held, sha256)
+          result.contents().has(sha256)
+            or is_in(state, wanted.held, sha256)
+            or wanted.skip.has(sha256)
         }
       }
     }
@@ -119,8 +132,11 @@ fn lacking_contents(state: State, wanted: Wanted) -> List<Digest> {
   claim every sha256: Digest { result.has(sha256) == is_lacking(state, wanted, sha256) }
   claim are_ascending(result)
 
-  var lacking = contents_in(state, wanted.layers).difference(contents_in(state, wanted.held))
+  var unwanted = contents_in(state, wanted.held)
+  unwanted.extend(wanted.skip)
+  var lacking = contents_in(state, wanted.layers).difference(unwanted)
   if wanted.after is some(last) { lacking.retain(sha256 => sha256 > last) }
+  if wanted.through is some(last) { lacking.retain(sha256 => sha256 <= last) }
   in_order(lacking)
 }
 

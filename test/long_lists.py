@@ -35,6 +35,9 @@ with Server() as server:
     visit = server.visit(visited, most_held, top_up=True)
     assert len(server.top_up(needed, most_held).read()) == visit["top_up_bytes"] == 2_048
 
+    # With those, it still has room for as many contents as the command skips in one request.
+    assert len(server.top_up(needed, most_held, skip=earlier, after="0" * 64, through=tea).read()) == 2_048
+
     # Lowering the limit takes one publication that names every setup that's over it.
     others = longest_names("other", MAX_PUBLISHED - len(visited + unvisited))
     for name in others:

@@ -60,8 +60,8 @@ class Server:
         body = {"setups": list(names), "held": list(held), **options}
         return json.load(self.open("POST", "/visits", body, TECHNICIAN))
 
-    def top_up(self, layers, held=()):
-        return self.open("POST", "/top-ups", {"layers": list(layers), "held": list(held)}, TECHNICIAN)
+    def top_up(self, layers, held=(), **options):
+        return self.open("POST", "/top-ups", {"layers": list(layers), "held": list(held), **options}, TECHNICIAN)
 
     def layers_of(self, name):
         return self.visit([name])["setups"][0]["layers"]
