@@ -70,6 +70,9 @@ None.
 - The command asks for no top-up if it lacks no content, and then prints 0 bytes.
 - The command doesn't retry. After a broken download it fails, and the next run goes on from there,
   even if it names other setups or they've been updated.
+- Whatever happened in between, going on takes at most about twice as long as the same run in an empty
+  folder, besides checking the folder's archives as any run does. The store sends it no more top-up
+  than for an empty folder, and no content that had arrived whole.
 - The command's working files have names that begin with `.top-up.`. A second run in a folder is
   refused while the first is at work.
 - `visit.json` is the reply to the run's last visit, in which no archive that it found damaged is

@@ -13,15 +13,15 @@ import re
 import sys
 import urllib.error
 import urllib.request
-from collections import deque
 from contextlib import contextmanager, suppress
 from pathlib import Path
 
 ARCHIVE_NAME = re.compile(r"[0-9a-f]{64}\.tar")
+MAX_SKIPPED = 100_000  # A top-up's request has room for this many, however many layers it lists.
 
 # The working files.
 ARRIVED = ".top-up.arrived"  # Each downloaded content after its header, with no padding.
-BEGUN = ".top-up.begun"  # The ids of the layers that those were downloaded for.
+BEGUN = ".top-up.begun"  # Only left by older copies of this command.
 PARTIAL = ".top-up.partial"  # The file that's being saved.
 LOCK = ".top-up.lock"  # Only on Windows, which can't lock a folder.
 
@@ -83,7 +83,7 @@ def expect(stream, data):
         raise Failure("its padding is wrong")
 
 
-def read_header(stream):
+def read_header(stream, is_checked=True):
     """Returns the next file's path, size and whether it's executable, or None at the end marker."""
     raw = read_exactly(stream, BLOCK)
     if raw == END_MARKER[:BLOCK]:
@@ -102,7 +102,7 @@ def read_header(stream):
         executable = raw[-BLOCK:][100:107] == b"%07o" % EXECUTABLE_MODE
 
         # With a line break in its path, one file could pass for two in a layer's listing.
-        if raw == header(path, size, executable) and b"\n" not in path:
+        if not is_checked or (raw == header(path, size, executable) and b"\n" not in path):
             return path, size, executable
     raise Failure("a header is wrong")
 
@@ -210,43 +210,39 @@ class Folder:
             raise Failure("its files don't match its id")
         self.places.update(places)
 
-    def recover(self):
-        """Returns the contents that arrived whole in earlier runs, and drops whatever follows the last."""
-        arrived, found, end = self.path / ARRIVED, set(), 0
+    def recover(self, lacking):
+        """Finds those of `lacking` that arrived whole in earlier runs, and drops a content that's cut short."""
+        arrived, end = self.path / ARRIVED, 0
         with arrived.open("a+b") as file:
+            length = file.seek(0, os.SEEK_END)
             file.seek(0)
-            with suppress(Failure):
-                while entry := read_header(file):
-                    name, size, _ = entry
-                    offset = file.tell()
-                    sha256 = read_content(file, size)
-                    if name == sha256.encode():
-                        self.places[sha256], end = (arrived, offset), file.tell()
-                        found.add(sha256)
-            file.truncate(end)
-        return found
 
-    def receive(self, top_up, missing):
-        """Keeps a top-up's contents for as long as each is the next of `missing`, and takes them off it."""
+            # There may be far more here than this run needs, so it checks only the contents that it'll use.
+            with suppress(Failure):
+                while (entry := read_header(file, is_checked=False)) and file.tell() + entry[1] <= length:
+                    sha256, size, offset = entry[0].decode("latin-1"), entry[1], file.tell()
+                    if sha256 in lacking and read_content(file, size) == sha256:
+                        self.places[sha256] = arrived, offset
+                    end = file.seek(offset + size)
+            file.truncate(end)
+
+    def receive(self, top_up, contents):
+        """Keeps a top-up, which has to have just these contents. Each is a hash and a size."""
         arrived = self.path / ARRIVED
         with arrived.open("ab") as file:
-            while (entry := read_header(top_up)) and missing and entry[0] == missing[0].encode():
-                name, size, _ = entry
-                file.write(header(name, size))
+            for sha256, size in contents:
+                expected = header(sha256.encode(), size)
+                if read_exactly(top_up, len(expected)) != expected:
+                    raise Failure(f"it lacks the content {sha256}")
+                file.write(expected)
                 offset = file.tell()
-                if read_content(top_up, size, file.write) != missing[0]:
-                    raise Failure(f"the content {missing[0]} arrived damaged")
+                if read_content(top_up, size, file.write) != sha256:
+                    raise Failure(f"the content {sha256} arrived damaged")
                 file.flush()  # So that it outlasts a kill.
-                self.places[missing.popleft()] = arrived, offset
+                self.places[sha256] = arrived, offset
                 expect(top_up, padding(size))
-
-    def begin(self, layers):
-        """Records that these layers' downloads have begun, and returns those that earlier runs began."""
-        begun = self.path / BEGUN
-        earlier = set(re.findall("[0-9a-f]{64}", begun.read_text("latin-1"))) if begun.exists() else set()
-        with self.saving(begun) as file:
-            file.write("\n".join(earlier | set(layers)).encode())
-        return earlier
+        if read_header(top_up):
+            raise Failure("it has a content that wasn't asked for")
 
     @contextmanager
     def saving(self, target):
@@ -300,55 +296,38 @@ def plan_visit(store, folder, setups):
         held -= damaged
 
 
-def how_far(store, begun, arrived, missing):
-    """Returns the layers of `begun` that lack nothing before their last arrived content, each with that one."""
-    reached = {}
-    for layer in begun:
-        try:
-            contents = {sha256 for _, sha256, _, _ in store.files_of(layer)}
-        except urllib.error.HTTPError as refusal:
-            if refusal.code != 404:
-                raise
-            continue  # It was begun with another store.
-        last = max(contents & arrived, default="")
-        if all(sha256 > last for sha256 in contents & missing):
-            reached[layer] = last
-    return reached
+def requests_for(lacking, arrived):
+    """Yields the fields of each request for what's lacking and hasn't arrived, and the hashes that it'll get.
+
+    There's at most one, unless more than MAX_SKIPPED arrived contents lie past a missing one.
+    """
+    fields, missing = {}, []
+    for sha256 in sorted(lacking):
+        if sha256 not in arrived:
+            missing.append(sha256)
+        elif not missing:
+            fields = {"after": sha256}
+        elif len(fields.setdefault("skip", [])) < MAX_SKIPPED:
+            fields["skip"].append(sha256)
+        else:
+            yield {**fields, "through": missing[-1]}, missing
+            fields, missing = {"after": sha256}, []
+    if missing:
+        yield fields, missing
 
 
 def download(store, folder, files, sources):
-    """Gets the contents that the folder lacks for these layers' files. Returns how many bytes it took.
-
-    Going on after a break is usually one top-up, with `after`. But if the setups have changed since,
-    missing contents lie among those that have arrived, and a request can't list which. So it calls
-    each layer that was begun held, as far as that layer got. If a top-up still comes to a content
-    that has arrived, it's dropped there, and another is asked for after it.
-    """
-    lacking = {sha256 for listed in files.values() for _, sha256, _, _ in listed} - folder.places.keys()
-    arrived = folder.recover() & lacking
-    missing = deque(sorted(lacking - arrived))
-    if not missing:
-        return 0
-
-    begun = folder.begin(files)
-    is_mixed = max(arrived, default="") > missing[0]
-    reached = how_far(store, begun, arrived, set(missing)) if is_mixed else {}
+    """Gets the contents that the folder lacks for these layers' files. Returns how many bytes it took."""
+    lacking = {sha256: size for listed in files.values() for _, sha256, size, _ in listed if sha256 not in folder.places}
+    folder.recover(lacking)
     downloaded = 0
-    while missing:
-        first = missing[0]
-        wanted = {
-            "layers": list(files),
-            "held": sources + [layer for layer, last in reached.items() if last > first],
-            "after": max((sha256 for sha256 in lacking if sha256 < first), default=None),
-        }
-        with store.open("/top-ups", wanted) as reply:
+    for fields, missing in list(requests_for(lacking, folder.places)):
+        with store.open("/top-ups", {"layers": list(files), "held": sources, **fields}) as reply:
             top_up = Download(reply)
             try:
-                folder.receive(top_up, missing)
+                folder.receive(top_up, ((sha256, lacking[sha256]) for sha256 in missing))
             except Failure as reason:
                 raise Failure(f"the top-up stopped after {downloaded + top_up.size} bytes: {reason}")
-        if first not in folder.places:
-            raise Failure(f"the top-up lacks the content {first}")
         downloaded += top_up.size
     return downloaded
 
@@ -374,7 +353,7 @@ def main(url, path, *setups, prune):
     print(f"Downloaded {downloaded} bytes of top-up.")
 
 
-if __name__ == "__main__":
+def run():
     words = [word for word in sys.argv[1:] if word != "--prune"]
     if len(words) < 3 or "TOKEN" not in os.environ:
         sys.exit(__doc__)
@@ -384,3 +363,7 @@ if __name__ == "__main__":
         sys.exit(f"{refusal.code} {refusal.read().decode(errors='replace')}")
     except (Failure, OSError, ValueError, http.client.HTTPException) as reason:
         sys.exit(f"Failed: {reason}")
+
+
+if __name__ == "__main__":
+    run()

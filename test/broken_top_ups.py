@@ -77,28 +77,42 @@ def changes_between_runs(server):
             downloaded = succeeds(folder, *names, url=proxy.url)
         check_folder(server, folder, names)
 
-        # The store is never even asked for what has arrived, and each request costs at most an end marker.
-        assert len(proxy.top_ups) <= 2 and not any(set(sent) & set(arrived) for sent in proxy.top_ups)
-        assert 0 < downloaded - 1_024 * len(set(files.values()) - set(arrived)) <= 1_024 * len(proxy.top_ups)
+        # The store is never even asked for what has arrived, and there's one end marker.
+        assert proxy.top_ups == [in_order(set(files.values()) - set(arrived))]
+        assert downloaded == 1_024 * len(proxy.top_ups[0]) + 1_024
 
     finish("added", ["base", "extra"], base | extra, arrived)
     finish("switched", ["extra"], extra, arrived)
     cut("twice", ["base", "extra"], 20 * 1_024)
     finish("twice", ["base", "extra"], base | extra, arrived + in_order(extra.values())[:20])
 
-    # With two gaps among a layer's arrived contents, two top-ups are dropped at the header after one.
+    # Two gaps among the arrived contents cost just those two.
     kept = Path("gaps", ".top-up.arrived")
     for content in [arrived[10], arrived[50]]:
         name = hashlib.sha256(content).hexdigest().encode()
         flip(kept, kept.read_bytes().index(name) + 512)
-    assert succeeds("gaps", "base") == 2 * (1_024 + 512) + 100 * 1_024 + 1_024
+    assert succeeds("gaps", "base") == 2 * 1_024 + 100 * 1_024 + 1_024
     check_folder(server, "gaps", ["base"])
 
     updated = base | {f"base/{i}": f"new {i}".encode() for i in range(50)}
     publish(server, base=updated)
     with Path("updated", ".top-up.begun").open("a") as begun:
-        begun.write("\n" + "0" * 64)  # A layer from another store.
+        begun.write("\n" + "0" * 64)  # An older command left this, for a layer from another store.
     finish("updated", ["base"], updated, arrived)
+
+
+def long_skip(server):
+    files = {f"f{i}": b"%d" % i for i in range(60)}
+    contents = in_order(files.values())
+    publish(server, every=files, some={f"g{i}": content for i, content in enumerate(contents) if i % 3})
+    cut("bag", ["some"], 40 * 1_024)
+
+    # Each request skips up to 7 contents, and the next begins after an eighth.
+    with Proxy() as proxy:
+        downloaded = succeeds("bag", "every", url=proxy.url, prelude="top_up.MAX_SKIPPED = 7")
+    assert proxy.top_ups == [contents[first : first + 12 : 3] for first in range(0, 60, 12)]
+    assert downloaded == proxy.sent == 20 * 1_024 + 5 * 1_024
+    check_folder(server, "bag", ["every"])
 
 
 def full_disk(server):
@@ -146,7 +160,8 @@ def damaged_store(server):
     check_folder(server, "unlucky", BOTH)
 
 
-for scene in [cut_connections, killed_download, changes_between_runs, full_disk, killed_rebuild, damaged_store]:
+SCENES = [cut_connections, killed_download, changes_between_runs, long_skip, full_disk, killed_rebuild, damaged_store]
+for scene in SCENES:
     Path(scene.__name__).mkdir()
     with chdir(scene.__name__), Server() as server:
         scene(server)

@@ -39,11 +39,15 @@ def samples(conf, paint="paint"):
     return {"art": system | {paint: D}, "math": system | {"graph": E, "demo": D}}
 
 
-def start(folder, *words, url=None, token=TECHNICIAN, max_file=None, **options):
-    """`max_file` is the size of the largest file that it may write."""
+def start(folder, *words, url=None, token=TECHNICIAN, max_file=None, prelude=None, **options):
+    """`max_file` is the size of the largest file that it may write. `prelude` is Python that runs first."""
     if max_file is not None:
         options["preexec_fn"] = lambda: resource.setrlimit(resource.RLIMIT_FSIZE, (max_file, max_file))
-    command = [sys.executable, SCRIPT, url or os.environ["URL"], folder, *words]
+    script = [SCRIPT]
+    if prelude:
+        folders = [str(SCRIPT.parent), str(Path(__file__).parent)]
+        script = ["-Bc", f"import sys; sys.path[:0] = {folders}; import top_up; {prelude}; top_up.run()"]
+    command = [sys.executable, *script, url or os.environ["URL"], folder, *words]
     pipes = {"stdout": subprocess.PIPE, "stderr": subprocess.PIPE, "text": True}
     return subprocess.Popen(command, env=os.environ | {"TOKEN": token}, **pipes, **options)
 
