@@ -152,7 +152,19 @@ def file_too_large_for_plain_tar(server, _):
     shutil.rmtree("image")
 
 
-for scene in [largest_setups, most_marks, most_contents, most_setups, file_too_large_for_plain_tar]:
+def top_up_too_large_for_fat32(server, _):
+    names = ["art", "math"]
+    for name in names:
+        hashes = [server.put_content(f"{name} {i}".encode().ljust(10_000_000)) for i in range(250)]
+        server.put_setup(name, [(f"f{i}", sha256) for i, sha256 in enumerate(hashes)])
+    server.publish(names)
+    assert command.succeeds("stick", *names, max_file=(1 << 32) - 1) > 5_000_000_000
+    command.check_folder(server, "stick", names)
+    shutil.rmtree("stick")
+
+
+SCENES = [largest_setups, most_marks, most_contents, most_setups]
+for scene in SCENES + [file_too_large_for_plain_tar, top_up_too_large_for_fat32]:
     started = time.time()
     with Server() as server:
         scene(server, server.put_content(b"tea"))

@@ -1,0 +1,64 @@
+#!/usr/bin/env python3
+"""Runs scripts/top_up.py on a disk that limits a file's size, as a FAT32 stick does."""
+import io
+import shutil
+import sys
+import tarfile
+from pathlib import Path
+
+sys.dont_write_bytecode = True
+from support.command import check_folder, fails, publish, snapshot, succeeds
+from support.server import Server
+
+BOTH = ["art", "math"]
+
+
+def publish_both(server):
+    """Each has one archive of 2,689,024 bytes."""
+    publish(server, **{name: {f"f{i}": f"{name} {i}".encode().ljust(10_000) for i in range(250)} for name in BOTH})
+    assert [layer["bytes"] for layer in server.visit(BOTH)["fetch"]] == [2_689_024] * 2
+
+
+def large_top_up(server):
+    assert succeeds("stick", *BOTH, max_file=4_000_000) == 5_377_024
+    check_folder(server, "stick", BOTH)
+
+
+def stuck_folder(server):
+    # This is what the command left when it kept a whole top-up in one file, and that reached the limit.
+    layers = [layer["id"] for layer in server.visit(BOTH)["fetch"]]
+    top_up = server.top_up(layers).read()
+    with tarfile.open(fileobj=io.BytesIO(top_up)) as archive:
+        kept = b"".join(top_up[file.offset : file.offset_data + file.size] for file in archive)
+    Path("stuck").mkdir()
+    Path("stuck", ".top-up.arrived").write_bytes(kept[:4_000_000])
+    Path("stuck", ".top-up.begun").write_text("\n".join(layers))
+
+    hashes = {name: {sha256 for _, sha256 in server.files_of(*server.layers_of(name))} for name in BOTH}
+    missing = set(sorted(hashes["art"] | hashes["math"])[4_000_000 // 10_512 :])
+    for names, options in [(["art"], []), (["math"], ["--prune"]), (BOTH, [])]:
+        folder = shutil.copytree("stuck", "-".join(names))
+        count = sum(len(hashes[name] & missing) for name in names)
+        assert succeeds(folder, *names, *options, max_file=4_000_000) == count * 10_752 + 1_024
+        check_folder(server, folder, names)
+
+
+def large_archive(server):
+    publish(server, tiny={"f": b"x"})
+    assert "too large: 'small/.top-up.arrived'" in fails("small", "art", max_file=2_000_000)
+    assert not snapshot("small", "[!.]*")
+    assert succeeds("small", "tiny", max_file=2_000_000) == 2_048
+    check_folder(server, "small", ["tiny"])
+
+    # Here the top-up fits, but not the archive. With no room at all, it's visit.json that doesn't.
+    [art] = server.layers_of("art")
+    assert f"too large: 'small/{art}.tar'" in fails("small", "art", max_file=2_689_023)
+    assert succeeds("small", "art", "--prune", max_file=2_689_024) == 0
+    assert "too large: 'small/visit.json'" in fails("small", "art", max_file=0)
+    check_folder(server, "small", ["art"])
+
+
+with Server() as server:
+    publish_both(server)
+    for scene in [large_top_up, stuck_folder, large_archive]:
+        scene(server)
