@@ -1,6 +1,7 @@
 #!/usr/bin/env python3
 """Takes a technician's folder through random updates, broken runs and damage, and checks every run."""
 import random
+import re
 import sys
 import tarfile
 from contextlib import chdir
@@ -12,6 +13,7 @@ from support.proxy import Proxy
 from support.server import Server
 
 NAMES = ["art", "math", "music"]
+MAX_VISIT_SIZE = 6_000
 
 
 def files_in(archive):
@@ -60,13 +62,20 @@ class History:
     def cut_run(self):
         self.run(cut_at=self.rng.randrange(30_000))
 
-    def run(self, cut_at=1 << 60):
+    def cramped_run(self):
+        self.run(max_file=self.rng.randint(MAX_VISIT_SIZE, 20_000))
+
+    def run(self, cut_at=1 << 60, max_file=None):
+        """Unless `max_file` is given, a file can be only as large as the largest that the run has to leave."""
         names, is_pruning = self.some_names(), self.rng.random() < 0.2
         needed = {content for name in names for content in self.published[name].values()}
         sound = [archive for archive in self.archives() if is_sound(self.server, archive)]
         lacking = needed - self.arrived - {content for archive in sound for _, content in files_in(archive)}
+        fetch = self.server.visit(names, [archive.stem for archive in sound])["fetch"]
+        largest = max([MAX_VISIT_SIZE] + [layer["bytes"] for layer in fetch])
+        max_file = max_file or largest
         with Proxy(cut_at) as proxy:
-            process = start(self.folder, *names, *["--prune"] * is_pruning, url=proxy.url)
+            process = start(self.folder, *names, *["--prune"] * is_pruning, url=proxy.url, max_file=max_file)
             _, errors = process.communicate()
 
         # The store is asked for one top-up at most, which has just the contents that are lacking.
@@ -74,10 +83,14 @@ class History:
         sent = [content for top_up in proxy.top_ups for content in top_up]
         assert sorted(sent) == sorted(lacking), f"{len(sent)} contents were sent for {len(lacking)}"
 
-        # A run fails only if it's cut.
+        # A run fails only if it's cut, or if an archive can't fit in a file.
         if proxy.sent > cut_at:
             assert process.returncode == 1 and "cut short" in errors, errors
             self.arrived |= set(whole_within(sent, cut_at))
+        elif largest > max_file:
+            assert process.returncode == 1 and re.search(r"too large: 'bag/.+'", errors), errors
+            kept = b"".join(file.read_bytes() for file in self.folder.glob(".top-up.*"))
+            self.arrived |= {content for content in sent if content in kept}
         else:
             assert process.returncode == 0, errors
             self.arrived = set()
@@ -90,7 +103,7 @@ class History:
 
     def take_step(self):
         mishaps = [self.delete_archive, self.damage_archive, self.damage_arrived_content]
-        self.rng.choice([self.update, self.run] * 2 + [self.cut_run] * 4 + mishaps)()
+        self.rng.choice([self.update, self.run, self.cramped_run] * 2 + [self.cut_run] * 4 + mishaps)()
 
 
 def whole_within(top_up, size):
