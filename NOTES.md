@@ -75,6 +75,8 @@ None.
   than for an empty folder, and no content that had arrived whole.
 - The command's working files have names that begin with `.top-up.`. A second run in a folder is
   refused while the first is at work.
+- No working file that a run writes is larger than its largest new archive, so a FAT32 stick only has
+  to take each archive. A write that fails names its file.
 - `visit.json` is the reply to the run's last visit, in which no archive that it found damaged is
   held. It's saved before pruning, so a run that fails or is killed while it prunes leaves the new one.
 - The server won't start without both lists of tokens, or if a token is in both.

@@ -7,13 +7,14 @@
 """
 import hashlib
 import http.client
+import itertools
 import json
 import os
 import re
 import sys
 import urllib.error
 import urllib.request
-from contextlib import contextmanager, suppress
+from contextlib import ExitStack, contextmanager, suppress
 from pathlib import Path
 
 ARCHIVE_NAME = re.compile(r"[0-9a-f]{64}\.tar")
@@ -21,6 +22,7 @@ MAX_SKIPPED = 100_000  # A top-up's request has room for this many, however many
 
 # The working files.
 ARRIVED = ".top-up.arrived"  # Each downloaded content after its header, with no padding.
+ARRIVED_NAME = re.compile(re.escape(ARRIVED) + r"(\.[0-9]+)?")  # Any further ones are numbered.
 BEGUN = ".top-up.begun"  # Only left by older copies of this command.
 PARTIAL = ".top-up.partial"  # The file that's being saved.
 LOCK = ".top-up.lock"  # Only on Windows, which can't lock a folder.
@@ -28,6 +30,17 @@ LOCK = ".top-up.lock"  # Only on Windows, which can't lock a folder.
 
 class Failure(Exception):
     pass
+
+
+@contextmanager
+def writing(path, mode, shown_as=None):
+    """Opens a file, and adds its name to an error that has none, such as a failed write's."""
+    try:
+        with path.open(mode) as file:
+            yield file
+    except OSError as reason:
+        reason.filename = reason.filename or str(shown_as or path)
+        raise
 
 
 # The archive format. These have to be the very bytes that src/archive.stet writes.
@@ -72,7 +85,10 @@ def plain_header(name, mode, size, kind):
 
 
 def read_exactly(stream, size):
-    data = stream.read(size)
+    try:
+        data = stream.read(size)
+    except OSError as reason:
+        raise Failure(f"it can't be read: {reason}")  # So that `writing` doesn't blame its own file.
     if len(data) < size:
         raise Failure("it's cut short")
     return data
@@ -171,6 +187,8 @@ class Folder:
     def __init__(self, path):
         self.path = path
         self.places = {}  # For each content that has been checked, the file that has it and its offset.
+        names = itertools.chain([ARRIVED], (f"{ARRIVED}.{number}" for number in itertools.count(1)))
+        self.new_arrivals = (path / name for name in names if not (path / name).exists())
 
     def lock(self):
         """Keeps other runs out of the working files until this process ends, however it does."""
@@ -193,6 +211,9 @@ class Folder:
     def layers(self):
         return {file.stem for file in self.path.iterdir() if ARCHIVE_NAME.fullmatch(file.name) and file.is_file()}
 
+    def arrivals(self):
+        return [file for file in self.path.iterdir() if ARRIVED_NAME.fullmatch(file.name)]
+
     def check(self, layer):
         """Fails unless every byte of the archive is right, which its id is enough to tell."""
         archive, listing, places = self.archive(layer), hashlib.sha256(), {}
@@ -210,13 +231,10 @@ class Folder:
             raise Failure("its files don't match its id")
         self.places.update(places)
 
-    def recover(self, lacking):
-        """Finds those of `lacking` that arrived whole in earlier runs, and drops a content that's cut short."""
-        arrived, end = self.path / ARRIVED, 0
-        with arrived.open("a+b") as file:
-            length = file.seek(0, os.SEEK_END)
-            file.seek(0)
-
+    def recover(self, arrived, lacking):
+        """Finds those of `lacking` that are whole in an earlier run's file, and drops a content that's cut short."""
+        length, end = arrived.stat().st_size, 0
+        with writing(arrived, "r+b") as file:
             # There may be far more here than this run needs, so it checks only the contents that it'll use.
             with suppress(Failure):
                 while (entry := read_header(file, is_checked=False)) and file.tell() + entry[1] <= length:
@@ -225,15 +243,21 @@ class Folder:
                         self.places[sha256] = arrived, offset
                     end = file.seek(offset + size)
             file.truncate(end)
+        if not end:
+            arrived.unlink()
 
-    def receive(self, top_up, contents):
-        """Keeps a top-up, which has to have just these contents. Each is a hash and a size."""
-        arrived = self.path / ARRIVED
-        with arrived.open("ab") as file:
+    def receive(self, top_up, contents, max_size):
+        """Keeps a top-up in new files of up to `max_size`. It has to have just these hashes and sizes."""
+        with ExitStack() as open_file:
+            file = None
             for sha256, size in contents:
                 expected = header(sha256.encode(), size)
                 if read_exactly(top_up, len(expected)) != expected:
                     raise Failure(f"it lacks the content {sha256}")
+                if not file or file.tell() + len(expected) + size > max_size:
+                    open_file.close()
+                    arrived = next(self.new_arrivals)
+                    file = open_file.enter_context(writing(arrived, "xb"))
                 file.write(expected)
                 offset = file.tell()
                 if read_content(top_up, size, file.write) != sha256:
@@ -249,7 +273,7 @@ class Folder:
         """Gives a file to write, which gets the target's name only once all of it is on the disk."""
         partial = self.path / PARTIAL
         try:
-            with partial.open("wb") as file:
+            with writing(partial, "wb", shown_as=target) as file:
                 yield file
                 file.flush()
                 os.fsync(file.fileno())
@@ -316,16 +340,20 @@ def requests_for(lacking, arrived):
         yield fields, missing
 
 
-def download(store, folder, files, sources):
+def download(store, folder, files, visit):
     """Gets the contents that the folder lacks for these layers' files. Returns how many bytes it took."""
     lacking = {sha256: size for listed in files.values() for _, sha256, size, _ in listed if sha256 not in folder.places}
-    folder.recover(lacking)
+    for arrived in folder.arrivals():
+        folder.recover(arrived, lacking)
+
+    # The disk may limit a file's size. Each archive has to fit, and is larger than any of its contents.
+    max_size = max((layer["bytes"] for layer in visit["fetch"]), default=0)
     downloaded = 0
     for fields, missing in list(requests_for(lacking, folder.places)):
-        with store.open("/top-ups", {"layers": list(files), "held": sources, **fields}) as reply:
+        with store.open("/top-ups", {"layers": list(files), "held": visit["sources"], **fields}) as reply:
             top_up = Download(reply)
             try:
-                folder.receive(top_up, ((sha256, lacking[sha256]) for sha256 in missing))
+                folder.receive(top_up, ((sha256, lacking[sha256]) for sha256 in missing), max_size)
             except Failure as reason:
                 raise Failure(f"the top-up stopped after {downloaded + top_up.size} bytes: {reason}")
         downloaded += top_up.size
@@ -339,12 +367,12 @@ def main(url, path, *setups, prune):
     reply = plan_visit(store, folder, setups)
     visit = json.loads(reply)
     files = {layer["id"]: store.files_of(layer["id"]) for layer in visit["fetch"]}
-    downloaded = download(store, folder, files, visit["sources"])
+    downloaded = download(store, folder, files, visit)
     for layer in visit["fetch"]:
         folder.rebuild(layer["id"], files[layer["id"]], layer["bytes"])
 
-    for name in [ARRIVED, BEGUN]:
-        (folder.path / name).unlink(missing_ok=True)
+    for file in [*folder.arrivals(), folder.path / BEGUN]:
+        file.unlink(missing_ok=True)
     with folder.saving(folder.path / "visit.json") as file:
         file.write(reply)
     if prune:
