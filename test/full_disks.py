@@ -1,5 +1,5 @@
 #!/usr/bin/env python3
-"""Runs scripts/top_up.py on a disk that limits a file's size, as a FAT32 stick does."""
+"""Runs scripts/top_up.py on a disk that limits a file's size, as a FAT32 stick does, and on one that fills up."""
 import io
 import shutil
 import sys
@@ -7,7 +7,7 @@ import tarfile
 from pathlib import Path
 
 sys.dont_write_bytecode = True
-from support.command import check_folder, fails, publish, snapshot, succeeds
+from support.command import check_folder, cut, fails, flip, publish, small_disk, snapshot, start, succeeds
 from support.server import Server
 
 BOTH = ["art", "math"]
@@ -58,7 +58,28 @@ def large_archive(server):
     check_folder(server, "small", ["art"])
 
 
+def little_room(server):
+    def finishes(folder, names, capacity):
+        process = start(folder, *names, prelude=small_disk(folder, capacity))
+        _, errors = process.communicate()
+        assert process.returncode == 0 and "whole layers" in errors, errors
+        check_folder(server, folder, names)
+
+    # There's room for the archives and visit.json, but not for a top-up as well.
+    finishes("new", BOTH, 2 * 2_689_024 + 2_000)
+
+    # An earlier run has filled the disk with another setup's contents, or with an archive that's now damaged.
+    cut("other", ["math"], 2_600_000)
+    finishes("other", ["art"], 2_689_024 + 2_000)
+    flip(next(Path("other").glob("*.tar")), 600)
+    finishes("other", ["art"], 2_689_024 + 2_000)
+
+    # If the archives can't fit anyway, it keeps what has arrived.
+    assert "No space left on device: 'short/" in fails("short", "art", prelude=small_disk("short", 2_689_023))
+    assert succeeds("short", "art") == 0
+
+
 with Server() as server:
     publish_both(server)
-    for scene in [large_top_up, stuck_folder, large_archive]:
+    for scene in [large_top_up, stuck_folder, large_archive, little_room]:
         scene(server)

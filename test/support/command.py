@@ -69,6 +69,11 @@ def fails(folder, *words, **options):
     return errors
 
 
+def small_disk(folder, capacity):
+    """Returns a prelude that gives the folder room for this many bytes in all."""
+    return f"import small_disk; small_disk.mount({str(folder)!r}, {capacity})"
+
+
 def cut(folder, names, limit):
     with Proxy(limit) as proxy:
         assert "cut short" in fails(folder, *names, url=proxy.url)
