@@ -8,7 +8,7 @@ from contextlib import chdir
 from pathlib import Path
 
 sys.dont_write_bytecode = True
-from support.command import flip, is_sound, publish, start
+from support.command import flip, is_sound, publish, small_disk, start
 from support.proxy import Proxy
 from support.server import Server
 
@@ -65,7 +65,10 @@ class History:
     def cramped_run(self):
         self.run(max_file=self.rng.randint(MAX_VISIT_SIZE, 20_000))
 
-    def run(self, cut_at=1 << 60, max_file=None):
+    def tight_run(self):
+        self.run(is_tight=True)
+
+    def run(self, cut_at=1 << 60, max_file=None, is_tight=False):
         """Unless `max_file` is given, a file can be only as large as the largest that the run has to leave."""
         names, is_pruning = self.some_names(), self.rng.random() < 0.2
         needed = {content for name in names for content in self.published[name].values()}
@@ -74,8 +77,14 @@ class History:
         fetch = self.server.visit(names, [archive.stem for archive in sound])["fetch"]
         largest = max([MAX_VISIT_SIZE] + [layer["bytes"] for layer in fetch])
         max_file = max_file or largest
+
+        # A tight disk has room for just the archives, and for an old and a new visit.json.
+        sizes = {archive.stem: archive.stat().st_size for archive in self.archives()}
+        sizes |= {layer["id"]: layer["bytes"] for layer in fetch}
+        prelude = small_disk(self.folder, sum(sizes.values()) + 2 * MAX_VISIT_SIZE) if is_tight else None
         with Proxy(cut_at) as proxy:
-            process = start(self.folder, *names, *["--prune"] * is_pruning, url=proxy.url, max_file=max_file)
+            words = names + ["--prune"] * is_pruning
+            process = start(self.folder, *words, url=proxy.url, max_file=max_file, prelude=prelude)
             _, errors = process.communicate()
 
         # The store is asked for one top-up at most, which has just the contents that are lacking.
@@ -103,7 +112,7 @@ class History:
 
     def take_step(self):
         mishaps = [self.delete_archive, self.damage_archive, self.damage_arrived_content]
-        self.rng.choice([self.update, self.run, self.cramped_run] * 2 + [self.cut_run] * 4 + mishaps)()
+        self.rng.choice([self.update, self.run, self.cramped_run] * 2 + [self.cut_run] * 4 + [self.tight_run] + mishaps)()
 
 
 def whole_within(top_up, size):
