@@ -20,6 +20,8 @@ None.
    need, and its length is what my visit said, unless a held layer was first published in between.
 8. A layer that the command rebuilds is, byte for byte, the archive that the store sends for that id.
 9. A file unpacks as executable just when it was uploaded as executable.
+10. If the store is sound and reachable, and the archives fit on my disk, running the command again
+    finishes the job, whatever earlier runs left.
 
 ## Other rules
 - Uploading and publishing are separate. An upload changes no download, and a publication gives new
@@ -77,6 +79,9 @@ None.
   refused while the first is at work.
 - No working file that a run writes is larger than its largest new archive, so a FAT32 stick only has
   to take each archive. A write that fails names its file.
+- If the disk fills up, and the archives would fit without the working files, the command removes
+  those and downloads the remaining layers whole, so rule 10 outranks not downloading a content twice.
+  Spare archives count among those that have to fit, even with `--prune`.
 - `visit.json` is the reply to the run's last visit, in which no archive that it found damaged is
   held. It's saved before pruning, so a run that fails or is killed while it prunes leaves the new one.
 - The server won't start without both lists of tokens, or if a token is in both.

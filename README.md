@@ -76,7 +76,10 @@ layer's list of files, which it also gets, at about 100 bytes and the path for e
 - It first checks each archive that the setups need, and each source. A damaged one is reported, and
   counts as not held.
 - If it fails or is killed, run it again. It keeps the contents that had arrived whole, in working
-  files, so until it succeeds the disk needs room for the top-up as well as the new archives.
+  files.
+- If the disk has room for the new archives but not for the working files too, it says so, removes
+  those, and downloads the remaining layers whole. That's a larger download, and a layer that breaks
+  off starts again.
 - On a FAT32 stick each archive has to be under 4 GiB, but the top-up may be any size.
 - Spare archives stay. `--prune` removes them, as its last step. Old versions of a layer are all
   sources, so a folder that's never pruned gets slower to check.

@@ -5,12 +5,14 @@
 
 --prune then removes the archives that those setups don't need.
 """
+import errno
 import hashlib
 import http.client
 import itertools
 import json
 import os
 import re
+import shutil
 import sys
 import urllib.error
 import urllib.request
@@ -144,6 +146,7 @@ class Store:
     def __init__(self, url, token):
         self.url, self.token = url.rstrip("/"), token
         self.known_files = {}
+        self.top_up_bytes = 0  # How many have been downloaded.
 
     def open(self, route, body=None):
         headers = {"Authorization": "Bearer " + self.token}
@@ -171,15 +174,15 @@ class Store:
         return [self.known_files.setdefault(file, file) for file in files]
 
 
-class Download:
+class TopUp:
     """A reply that counts the bytes that are read from it."""
 
-    def __init__(self, reply):
-        self.reply, self.size = reply, 0
+    def __init__(self, store, reply):
+        self.store, self.reply = store, reply
 
     def read(self, size):
         data = self.reply.read(size)
-        self.size += len(data)
+        self.store.top_up_bytes += len(data)
         return data
 
 
@@ -214,9 +217,12 @@ class Folder:
     def arrivals(self):
         return [file for file in self.path.iterdir() if ARRIVED_NAME.fullmatch(file.name)]
 
-    def check(self, layer):
-        """Fails unless every byte of the archive is right, which its id is enough to tell."""
-        archive, listing, places = self.archive(layer), hashlib.sha256(), {}
+    def working_files(self):
+        return self.arrivals() + list(self.path.glob(BEGUN))
+
+    def check(self, layer, archive):
+        """Fails unless every byte of the archive is right, which its id is enough to tell. Returns its places."""
+        listing, places = hashlib.sha256(), {}
         with archive.open("rb") as file:
             while entry := read_header(file):
                 path, size, executable = entry
@@ -229,7 +235,7 @@ class Folder:
                 raise Failure("it goes on past its end")
         if listing.hexdigest() != layer:
             raise Failure("its files don't match its id")
-        self.places.update(places)
+        return places
 
     def recover(self, arrived, lacking):
         """Finds those of `lacking` that are whole in an earlier run's file, and drops a content that's cut short."""
@@ -295,6 +301,15 @@ class Folder:
             if archive.tell() != length:
                 raise Failure(f"layer {layer} isn't the size that the store gave")
 
+    def make_room(self, layers):
+        """Removes the working files and these layers' damaged archives, if the layers will then fit."""
+        waste = self.working_files() + [file for file in map(self.archive, layers) if file.is_file()]
+        if shutil.disk_usage(self.path).free + sum(file.stat().st_size for file in waste) < sum(layers.values()):
+            return False
+        for file in waste:
+            file.unlink()
+        return True
+
 
 def needed_by(visit):
     return {layer for setup in visit["setups"] for layer in setup["layers"]}
@@ -308,7 +323,7 @@ def plan_visit(store, folder, setups):
         visit, damaged = json.loads(reply), set()
         for layer in sorted((needed_by(visit) | set(visit["sources"])) & (held - sound)):
             try:
-                folder.check(layer)
+                folder.places.update(folder.check(layer, folder.archive(layer)))
                 sound.add(layer)
             except (Failure, OSError) as reason:
                 print(f"{folder.archive(layer)} is damaged, so it counts as not held: {reason}", file=sys.stderr)
@@ -341,23 +356,49 @@ def requests_for(lacking, arrived):
 
 
 def download(store, folder, files, visit):
-    """Gets the contents that the folder lacks for these layers' files. Returns how many bytes it took."""
+    """Gets the contents that the folder lacks for these layers' files."""
     lacking = {sha256: size for listed in files.values() for _, sha256, size, _ in listed if sha256 not in folder.places}
     for arrived in folder.arrivals():
         folder.recover(arrived, lacking)
 
     # The disk may limit a file's size. Each archive has to fit, and is larger than any of its contents.
     max_size = max((layer["bytes"] for layer in visit["fetch"]), default=0)
-    downloaded = 0
     for fields, missing in list(requests_for(lacking, folder.places)):
         with store.open("/top-ups", {"layers": list(files), "held": visit["sources"], **fields}) as reply:
-            top_up = Download(reply)
             try:
-                folder.receive(top_up, ((sha256, lacking[sha256]) for sha256 in missing), max_size)
+                folder.receive(TopUp(store, reply), ((sha256, lacking[sha256]) for sha256 in missing), max_size)
             except Failure as reason:
-                raise Failure(f"the top-up stopped after {downloaded + top_up.size} bytes: {reason}")
-        downloaded += top_up.size
-    return downloaded
+                raise Failure(f"the top-up stopped after {store.top_up_bytes} bytes: {reason}")
+
+
+def download_whole(store, folder, layer, length):
+    with store.open(f"/layers/{layer}/tar") as reply, folder.saving(folder.archive(layer)) as file:
+        try:
+            read_content(reply, length, file.write)
+            file.flush()
+            folder.check(layer, folder.path / PARTIAL)
+        except Failure as reason:
+            raise Failure(f"the download of layer {layer} went wrong: {reason}")
+
+
+def fetch(store, folder, visit):
+    """Gives the folder each archive in the visit's `fetch`, and leaves no working file."""
+    left = {layer["id"]: layer["bytes"] for layer in visit["fetch"]}
+    files = {layer: store.files_of(layer) for layer in left}
+    (folder.path / PARTIAL).unlink(missing_ok=True)  # One that a killed run left would only take up room.
+    try:
+        download(store, folder, files, visit)
+        for layer in files:
+            folder.rebuild(layer, files[layer], left[layer])
+            del left[layer]
+    except OSError as reason:
+        if reason.errno != errno.ENOSPC or not folder.make_room(left):
+            raise
+        print(f"The disk is full, so {sum(left.values())} bytes come as whole layers instead.", file=sys.stderr)
+        for layer, length in left.items():
+            download_whole(store, folder, layer, length)
+    for file in folder.working_files():
+        file.unlink()
 
 
 def main(url, path, *setups, prune):
@@ -366,19 +407,13 @@ def main(url, path, *setups, prune):
     folder.lock()
     reply = plan_visit(store, folder, setups)
     visit = json.loads(reply)
-    files = {layer["id"]: store.files_of(layer["id"]) for layer in visit["fetch"]}
-    downloaded = download(store, folder, files, visit)
-    for layer in visit["fetch"]:
-        folder.rebuild(layer["id"], files[layer["id"]], layer["bytes"])
-
-    for file in [*folder.arrivals(), folder.path / BEGUN]:
-        file.unlink(missing_ok=True)
+    fetch(store, folder, visit)
     with folder.saving(folder.path / "visit.json") as file:
         file.write(reply)
     if prune:
         for layer in folder.layers() - needed_by(visit):
             folder.archive(layer).unlink()
-    print(f"Downloaded {downloaded} bytes of top-up.")
+    print(f"Downloaded {store.top_up_bytes} bytes of top-up.")
 
 
 def run():

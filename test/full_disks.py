@@ -8,6 +8,7 @@ from pathlib import Path
 
 sys.dont_write_bytecode = True
 from support.command import check_folder, cut, fails, flip, publish, small_disk, snapshot, start, succeeds
+from support.proxy import Proxy
 from support.server import Server
 
 BOTH = ["art", "math"]
@@ -77,6 +78,11 @@ def little_room(server):
     # If the archives can't fit anyway, it keeps what has arrived.
     assert "No space left on device: 'short/" in fails("short", "art", prelude=small_disk("short", 2_689_023))
     assert succeeds("short", "art") == 0
+
+    # A whole layer is checked before it's kept.
+    with Proxy(damages_layers=True) as proxy:
+        assert "don't match its id" in fails("unlucky", "art", url=proxy.url, prelude=small_disk("unlucky", 3_000_000))
+    assert not snapshot("unlucky")
 
 
 with Server() as server:

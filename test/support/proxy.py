@@ -12,9 +12,10 @@ from http.server import BaseHTTPRequestHandler, ThreadingHTTPServer
 class Proxy(ThreadingHTTPServer):
     """Passes on only `limit` bytes of top-ups in all. It then hangs up, or if it `stalls`, goes silent."""
 
-    def __init__(self, limit=1 << 60, stalls=False):
+    def __init__(self, limit=1 << 60, stalls=False, damages_layers=False):
         super().__init__(("127.0.0.1", 0), Handler)
         self.url, self.limit, self.stalls = f"http://127.0.0.1:{self.server_port}", limit, stalls
+        self.damages_layers = damages_layers
         self.top_ups = []  # The contents in each whole top-up, however much of it was passed on.
         self.sent = 0  # The bytes in those, which is what the store sent.
         self.has_stalled, self.is_done = threading.Event(), threading.Event()
@@ -43,6 +44,8 @@ class Handler(BaseHTTPRequestHandler):
             proxy.sent += len(body)
             passed = body[: proxy.limit]
             proxy.limit -= len(passed)
+        elif self.path.endswith("/tar") and proxy.damages_layers:
+            body = passed = body[:512] + bytes([body[512] ^ 1]) + body[513:]
 
         self.send_response(reply.status)
         self.send_header("Content-Length", len(body))
