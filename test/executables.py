@@ -1,16 +1,13 @@
 #!/usr/bin/env python3
 """Checks that a file unpacks as executable just when it was uploaded as executable."""
-import json
 import stat
-import subprocess
 import sys
 import tarfile
-import tempfile
 from contextlib import chdir
 from pathlib import Path
 
 sys.dont_write_bytecode = True
-from support.command import B, C, D, E, check_folder, fails, publish, succeeds, upload
+from support.command import B, C, D, E, check_folder, fails, publish, succeeds, unpack, upload
 from support.proxy import Proxy
 from support.server import Server
 
@@ -26,12 +23,7 @@ def modes_in(stream):
 
 
 def unpacked_modes(folder, name):
-    """Unpacks a setup from a technician's folder, as README.md shows."""
-    setups = json.loads(Path(folder, "visit.json").read_bytes())["setups"]
-    [layers] = [setup["layers"] for setup in setups if setup["name"] == name]
-    laptop = Path(tempfile.mkdtemp(dir="."))
-    for layer in layers:
-        subprocess.run(["tar", "-xf", Path(folder, f"{layer}.tar"), "-C", laptop], umask=0o022, check=True)
+    laptop = unpack(folder, name)
     files = filter(Path.is_file, laptop.rglob("*"))
     return {file.relative_to(laptop).as_posix(): stat.S_IMODE(file.stat().st_mode) for file in files}
 

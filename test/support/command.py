@@ -6,6 +6,7 @@ import re
 import resource
 import subprocess
 import sys
+import tempfile
 from concurrent.futures import ThreadPoolExecutor
 from pathlib import Path
 
@@ -98,6 +99,23 @@ def check_folder(server, folder, names, others=()):
     assert sorted(os.listdir(folder)) == sorted([*archives, "visit.json", *others]), os.listdir(folder)
     assert json.loads(Path(folder, "visit.json").read_bytes())["setups"] == visit["setups"]
     assert all(is_sound(server, Path(folder, archive)) for archive in archives)
+
+
+def setups_in(folder):
+    return json.loads(Path(folder, "visit.json").read_bytes())["setups"]
+
+
+def unpack(folder, name):
+    """Unpacks a setup from a technician's folder into a new one, as README.md shows."""
+    laptop = Path(tempfile.mkdtemp(dir="."))
+    for layer in {setup["name"]: setup["layers"] for setup in setups_in(folder)}[name]:
+        subprocess.run(["tar", "-xf", Path(folder, f"{layer}.tar"), "-C", laptop], umask=0o022, check=True)
+    return laptop
+
+
+def unpacked_files(folder, name):
+    laptop = unpack(folder, name)
+    return {file.relative_to(laptop).as_posix(): file.read_bytes() for file in laptop.rglob("*") if file.is_file()}
 
 
 def layer_with(folder, content):
