@@ -8,7 +8,7 @@ from contextlib import chdir
 from pathlib import Path
 
 sys.dont_write_bytecode = True
-from support.command import flip, is_sound, publish, small_disk, start
+from support.command import flip, is_sound, publish, setups_in, small_disk, start, unpacked_files
 from support.proxy import Proxy
 from support.server import Server
 
@@ -16,9 +16,9 @@ NAMES = ["art", "math", "music"]
 MAX_VISIT_SIZE = 6_000
 
 
-def files_in(archive):
+def contents_in(archive):
     with tarfile.open(archive) as opened:
-        return [(file.name, opened.extractfile(file).read()) for file in opened]
+        return [opened.extractfile(file).read() for file in opened]
 
 
 class History:
@@ -27,6 +27,7 @@ class History:
         self.contents = [self.rng.randbytes(self.rng.randint(16, 1_500)) for _ in range(300)]
         self.published = {}  # Each setup's files.
         self.arrived = set()  # The contents that have arrived whole since a run last succeeded.
+        self.listed = {}  # For each setup that visit.json should list, its entry and its files.
         self.update(NAMES)
 
     def some_names(self):
@@ -37,6 +38,9 @@ class History:
 
     def archives(self):
         return sorted(self.folder.glob("*.tar"))
+
+    def sound_layers(self):
+        return {archive.stem for archive in self.archives() if is_sound(self.server, archive)}
 
     def update(self, names=None):
         system = self.some_files("os")
@@ -72,9 +76,9 @@ class History:
         """Unless `max_file` is given, a file can be only as large as the largest that the run has to leave."""
         names, is_pruning = self.some_names(), self.rng.random() < 0.2
         needed = {content for name in names for content in self.published[name].values()}
-        sound = [archive for archive in self.archives() if is_sound(self.server, archive)]
-        lacking = needed - self.arrived - {content for archive in sound for _, content in files_in(archive)}
-        fetch = self.server.visit(names, [archive.stem for archive in sound])["fetch"]
+        sound = self.sound_layers()
+        lacking = needed.difference(self.arrived, *(contents_in(self.folder / f"{layer}.tar") for layer in sound))
+        fetch = self.server.visit(names, sound)["fetch"]
         largest = max([MAX_VISIT_SIZE] + [layer["bytes"] for layer in fetch])
         max_file = max_file or largest
 
@@ -103,12 +107,27 @@ class History:
         else:
             assert process.returncode == 0, errors
             self.arrived = set()
-            self.check_finished(names)
+            self.finish(names, is_pruning, errors)
+        self.check_listed()
 
-    def check_finished(self, names):
-        assert not list(self.folder.glob(".*"))
-        for layer in self.server.visit(names)["fetch"]:
-            assert is_sound(self.server, self.folder / f"{layer['id']}.tar")
+    def finish(self, names, is_pruning, errors):
+        visit, sound = self.server.visit(names), self.sound_layers()
+        assert not list(self.folder.glob(".*")) and all(layer["id"] in sound for layer in visit["fetch"])
+
+        # An earlier setup stays, unless it lacks an archive or has one that's still as damaged as this run said.
+        usable = sound | {archive.stem for archive in self.archives() if archive.stem not in errors}
+        earlier = {} if is_pruning else self.listed
+        self.listed = {setup["name"]: (setup, self.published[setup["name"]]) for setup in visit["setups"]}
+        for name, (setup, files) in earlier.items():
+            if name not in names and usable.issuperset(setup["layers"]):
+                self.listed[name] = setup, files
+
+    def check_listed(self):
+        """However a run ended, each listed setup with sound archives unpacks to the version that's listed."""
+        setups, sound = setups_in(self.folder) if self.listed else [], self.sound_layers()
+        assert setups == [setup for setup, _ in self.listed.values()], f"{len(setups)} listed of {len(self.listed)}"
+        for name, (setup, files) in self.listed.items():
+            assert not sound.issuperset(setup["layers"]) or unpacked_files(self.folder, name) == files
 
     def take_step(self):
         mishaps = [self.delete_archive, self.damage_archive, self.damage_arrived_content]
