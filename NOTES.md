@@ -22,6 +22,8 @@ None.
 9. A file unpacks as executable just when it was uploaded as executable.
 10. If the store is sound and reachable, and the archives fit on my disk, running the command again
     finishes the job, whatever earlier runs left.
+11. Unless its archives are deleted or damaged, each setup in `visit.json` unpacks from the folder to
+    exactly the version that's listed.
 
 ## Other rules
 - Uploading and publishing are separate. An upload changes no download, and a publication gives new
@@ -83,5 +85,8 @@ None.
   those and downloads the remaining layers whole, so rule 10 outranks not downloading a content twice.
   Spare archives count among those that have to fit, even with `--prune`.
 - `visit.json` is the reply to the run's last visit, in which no archive that it found damaged is
-  held. It's saved before pruning, so a run that fails or is killed while it prunes leaves the new one.
+  held, with any earlier setups added. It's saved before pruning, so a run that fails or is killed
+  while it prunes leaves the new one.
+- An earlier setup is listed once, even if its run named it twice. One entry that isn't a name, a
+  version and layers makes all of `visit.json` count as listing none.
 - The server won't start without both lists of tokens, or if a token is in both.

@@ -69,10 +69,14 @@ same as `false`, and any other value gets 400.
     TOKEN=... scripts/top_up.py URL FOLDER SETUP... [--prune]
 
 It needs only Python 3.8 or later. It downloads the contents that the folder lacks, rebuilds each
-needed layer there as `ID.tar`, and saves the visit's reply as `visit.json`, which lists just the
-setups of that run. It prints how many bytes of top-up it downloaded. That leaves out each new
-layer's list of files, which it also gets, at about 100 bytes and the path for each file.
+needed layer there as `ID.tar`, and saves the visit's reply as `visit.json`. It prints how many
+bytes of top-up it downloaded. That leaves out each new layer's list of files, which it also gets, at
+about 100 bytes and the path for each file.
 
+- `setups` in `visit.json` has that run's setups, and then the others that it listed before, in order
+  and with the versions and layers that they had. Those aren't updated or checked. One is left out if
+  an archive of it is missing, or was found damaged in this run and not rebuilt. After `--prune`, only
+  that run's setups are listed.
 - It first checks each archive that the setups need, and each source. A damaged one is reported, and
   counts as not held.
 - If it fails or is killed, run it again. It keeps the contents that had arrived whole, in working

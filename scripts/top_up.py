@@ -3,7 +3,8 @@
 
     TOKEN=... scripts/top_up.py URL FOLDER SETUP... [--prune]
 
---prune then removes the archives that those setups don't need.
+--prune then removes the archives that those setups don't need. Without it, visit.json goes on
+listing the setups of earlier runs too.
 """
 import errno
 import hashlib
@@ -19,7 +20,9 @@ import urllib.request
 from contextlib import ExitStack, contextmanager, suppress
 from pathlib import Path
 
-ARCHIVE_NAME = re.compile(r"[0-9a-f]{64}\.tar")
+HASH = re.compile("[0-9a-f]{64}")
+ARCHIVE_NAME = re.compile(HASH.pattern + r"\.tar")
+VISIT = "visit.json"
 MAX_SKIPPED = 100_000  # A top-up's request has room for this many, however many layers it lists.
 
 # The working files.
@@ -157,7 +160,7 @@ class Store:
 
     def visit(self, setups, held):
         with self.open("/visits", {"setups": setups, "held": sorted(held), "top_up": True}) as reply:
-            return reply.read()
+            return json.load(reply)
 
     def files_of(self, layer):
         """Returns each file's path, hash, size and whether it's executable."""
@@ -213,6 +216,14 @@ class Folder:
 
     def layers(self):
         return {file.stem for file in self.path.iterdir() if ARCHIVE_NAME.fullmatch(file.name) and file.is_file()}
+
+    def listed_setups(self):
+        """Returns the setups in visit.json by name, or none if it can't be understood."""
+        with suppress(OSError, ValueError, KeyError, TypeError, RecursionError):
+            setups = json.loads((self.path / VISIT).read_bytes())["setups"]
+            if all(map(is_setup, setups)):
+                return {setup["name"]: setup for setup in setups}
+        return {}
 
     def arrivals(self):
         return [file for file in self.path.iterdir() if ARRIVED_NAME.fullmatch(file.name)]
@@ -311,16 +322,21 @@ class Folder:
         return True
 
 
+def is_setup(entry):
+    name, version, layers = entry["name"], entry["version"], entry["layers"]
+    return isinstance(name, str) and isinstance(layers, list) and all(map(HASH.fullmatch, [version, *layers]))
+
+
 def needed_by(visit):
     return {layer for setup in visit["setups"] for layer in setup["layers"]}
 
 
 def plan_visit(store, folder, setups):
-    """Returns the reply to a visit that relies only on archives that have been checked."""
-    held, sound = folder.layers(), set()
+    """Returns a visit that relies only on archives that have been checked, and the layers found damaged."""
+    present = folder.layers()
+    held, sound = set(present), set()
     while True:
-        reply = store.visit(setups, held)
-        visit, damaged = json.loads(reply), set()
+        visit, damaged = store.visit(setups, held), set()
         for layer in sorted((needed_by(visit) | set(visit["sources"])) & (held - sound)):
             try:
                 folder.places.update(folder.check(layer, folder.archive(layer)))
@@ -329,7 +345,7 @@ def plan_visit(store, folder, setups):
                 print(f"{folder.archive(layer)} is damaged, so it counts as not held: {reason}", file=sys.stderr)
                 damaged.add(layer)
         if not damaged:
-            return reply
+            return visit, present - held
 
         # Without those there may be more to fetch, and so other sources to check.
         held -= damaged
@@ -401,15 +417,23 @@ def fetch(store, folder, visit):
         file.unlink()
 
 
+def earlier_setups(folder, visit, damaged):
+    """Returns the other setups in visit.json that can still be unpacked, as far as this run knows."""
+    names = {setup["name"] for setup in visit["setups"]}
+    usable = folder.layers() - (damaged - needed_by(visit))
+    listed = folder.listed_setups().values()
+    return [setup for setup in listed if setup["name"] not in names and usable.issuperset(setup["layers"])]
+
+
 def main(url, path, *setups, prune):
     store, folder = Store(url, os.environ["TOKEN"]), Folder(Path(path))
     folder.path.mkdir(parents=True, exist_ok=True)
     folder.lock()
-    reply = plan_visit(store, folder, setups)
-    visit = json.loads(reply)
+    visit, damaged = plan_visit(store, folder, setups)
     fetch(store, folder, visit)
-    with folder.saving(folder.path / "visit.json") as file:
-        file.write(reply)
+    listed = visit["setups"] + ([] if prune else earlier_setups(folder, visit, damaged))
+    with folder.saving(folder.path / VISIT) as file:
+        file.write(json.dumps({**visit, "setups": listed}, separators=(",", ":")).encode())
     if prune:
         for layer in folder.layers() - needed_by(visit):
             folder.archive(layer).unlink()

@@ -84,12 +84,12 @@ def awkward_files(server):
     shutil.copytree("awkward", "marked")
     publish(server, marked=paths, awkward=files)
     assert succeeds("marked", "awkward") == 0 and succeeds("marked", "awkward") == 0
-    check_folder(server, "marked", ["awkward"], [f"{unmarked}.tar"])
+    check_folder(server, "marked", ["awkward"], [f"{unmarked}.tar"], earlier=["blank"])
 
     # They're all found again in the old archive.
     publish(server, awkward={f"moved/{i}": content for i, content in enumerate(files.values())})
     assert succeeds("awkward", "awkward") == 0
-    check_folder(server, "awkward", ["awkward"], [f"{unmarked}.tar"])
+    check_folder(server, "awkward", ["awkward"], [f"{unmarked}.tar"], earlier=["blank"])
 
     assert succeeds("blank", "blank") == 0
     check_folder(server, "blank", ["blank"])

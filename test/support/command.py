@@ -92,12 +92,15 @@ def is_sound(server, archive):
     return ours.digest() == theirs.digest()
 
 
-def check_folder(server, folder, names, others=()):
-    """The folder has these setups' visit and archives, the `others`, and nothing else."""
+def check_folder(server, folder, names, others=(), earlier=()):
+    """The folder has these setups' visit and archives, the `others`, and nothing else.
+
+    `earlier` is the setups that visit.json lists after them.
+    """
     visit = server.visit(names)
     archives = [f"{layer['id']}.tar" for layer in visit["fetch"]]
     assert sorted(os.listdir(folder)) == sorted([*archives, "visit.json", *others]), os.listdir(folder)
-    assert json.loads(Path(folder, "visit.json").read_bytes())["setups"] == visit["setups"]
+    assert setups_in(folder) == visit["setups"] + server.visit(earlier)["setups"]
     assert all(is_sound(server, Path(folder, archive)) for archive in archives)
 
 
