@@ -30,9 +30,20 @@ def publish(server, marked=(), **setups):
     server.publish(setups)
 
 
-def upload(name, folder):
-    command = [sys.executable, UPLOAD, os.environ["URL"], name, folder]
-    return subprocess.run(command, env=os.environ | {"TOKEN": STAFF}).returncode
+def run_upload(name, folder, url=None, **options):
+    command = [sys.executable, UPLOAD, url or os.environ["URL"], name, folder]
+    return subprocess.run(command, env=os.environ | {"TOKEN": STAFF}, **options)
+
+
+def upload(name, folder, url=None):
+    return run_upload(name, folder, url).returncode
+
+
+def upload_errors(name, folder):
+    """Returns what it says is wrong, which is nothing just if it succeeds."""
+    process = run_upload(name, folder, capture_output=True)
+    assert process.returncode == (1 if process.stderr else 0)
+    return process.stderr.decode()
 
 
 def samples(conf, paint="paint"):

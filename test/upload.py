@@ -1,0 +1,43 @@
+#!/usr/bin/env python3
+"""Checks what scripts/upload.py says of a name that a setup can't have."""
+import os
+import sys
+from pathlib import Path
+
+sys.dont_write_bytecode = True
+from support.command import upload, upload_errors
+from support.server import Server
+
+
+def add_file(folder, name):
+    path = Path(folder, os.fsdecode(name))
+    path.parent.mkdir(parents=True, exist_ok=True)
+    path.write_text("tea")
+    return path
+
+
+def refused_names(server):
+    for i in range(20):
+        add_file("lab", f"plain{i}")
+    for name, message in {
+        b"Apps/Icon\r": r"lab/Apps/Icon\r: a name can't have a control character",
+        rb"etc/system-systemd\x2dcryptsetup.slice": r"lab/etc/system-systemd\x2dcryptsetup.slice: a name can't have a backslash",
+        b"caf\xe9/m\xc3\xa9nu": r"lab/caf\xe9/ménu: a name has to be UTF-8, and this one isn't",
+        b"C:/boot": "lab/C:/boot: a path can't begin with a drive, such as C:",
+    }.items():
+        path = add_file("lab", name)
+        errors = upload_errors("lab", "lab")
+        assert errors == message + "\n", errors
+        server.open("GET", "/setups/lab", status=404)
+        path.unlink()
+
+    # Their folders are left, but an empty folder isn't uploaded, so its name doesn't matter.
+    assert upload("lab", "lab", url=os.environ["URL"] + "/") == 0
+    server.open("GET", "/setups/lab")
+
+    Path("lab", "link\x1b").symlink_to("plain0")
+    assert upload_errors("lab", "lab") == "lab/link\\x1b: a setup can only have plain files\n"
+
+
+with Server() as server:
+    refused_names(server)
