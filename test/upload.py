@@ -1,6 +1,8 @@
 #!/usr/bin/env python3
 """Checks what scripts/upload.py says of a name that a setup can't have."""
 import os
+import random
+import re
 import sys
 from pathlib import Path
 
@@ -39,5 +41,30 @@ def refused_names(server):
     assert upload_errors("lab", "lab") == "lab/link\\x1b: a setup can only have plain files\n"
 
 
+def drawn_names(server):
+    """The command refuses just the names that the store does, each on a printable line that shows its path."""
+    rng, tea = random.Random(1), server.put_content(b"tea")
+    pieces = [b"a", b"Z", b"1", b":", b"._", b" ", b"\\", b"\n", b"\x7f", b"\xff", b"\xed\xa0\x80", b"_/"]
+    pieces += [character.encode() for character in "é\x85\u202e😀"]
+    starts = [b"%c:" % byte for byte in range(1, 256) if byte != ord("/")]
+    starts += [b"".join(rng.choices(pieces, k=rng.randint(1, 4))) for _ in range(300)]
+
+    # Each name ends in its own number, and goes in one of two folders, by what the store says of it.
+    refused = []
+    for number, start in enumerate(starts):
+        name = b"%s#%d" % (start, number)
+        manifest = {"files": [{"path": os.fsdecode(name), "sha256": tea}]}
+        is_accepted = server.open("PUT", "/setups/probe", manifest, status=None).status == 200
+        add_file("accepted" if is_accepted else "refused", name)
+        if not is_accepted:
+            refused.append(number)
+
+    assert upload_errors("accepted", "accepted") == ""
+    lines = upload_errors("refused", "refused").split("\n")[:-1]
+    assert all(line.isprintable() and line.startswith("refused/") for line in lines), lines[0]
+    assert sorted(int(re.search(r"#(\d+): ", line)[1]) for line in lines) == refused
+
+
 with Server() as server:
     refused_names(server)
+    drawn_names(server)

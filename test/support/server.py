@@ -28,13 +28,14 @@ class Server:
             print(open("server.log").read()[-2000:])
 
     def open(self, method, path, body=None, token=STAFF, status=200):
+        """With no `status`, it's for the caller to look at."""
         connection = http.client.HTTPConnection("127.0.0.1", int(os.environ["PORT"]), timeout=600)
         headers = {"Authorization": f"Bearer {token}"}
         if isinstance(body, dict):
             body, headers["Content-Type"] = json.dumps(body), "application/json"
         connection.request(method, path, body, headers)
         reply = connection.getresponse()
-        assert reply.status == status, (method, path, reply.status, reply.read(500))
+        assert status in [None, reply.status], (method, path, reply.status, reply.read(500))
         return reply
 
     def put_content(self, content):
