@@ -46,6 +46,9 @@ None.
 - An update replaces whole layers, which top-ups make cheap.
 - A path is relative, has `/` between its names, and is at most 4,096 bytes. It can't have an empty
   name, `.`, `..`, a backslash, an ASCII control character or a drive such as `C:`.
+- The upload command checks every path before it reads or sends a file. It lists each one that the store
+  would refuse, with one reason. An empty folder's name isn't checked.
+- Both commands accept an address that ends in `/`.
 - A setup can't list a path twice, or use one for both a file and a folder (400 `path_clash`).
 - A setup's name is up to 100 ASCII letters, digits, `.`, `_` and `-`, and doesn't begin with `.`.
   Any other name in an address gets 404, as does a hash that isn't in lower case.

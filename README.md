@@ -32,6 +32,9 @@ In another shell, upload two folders and publish them:
     scripts/upload.py $URL math tmp/math
     curl $URL/publications --oauth2-bearer $TOKEN --json '{"setups": ["art", "math"]}'
 
+If a file has a name that a setup can't, such as a Mac's `Icon` with its carriage return, the upload
+command shows its path and what's wrong with it, and uploads nothing.
+
 Then, as a technician, fill a folder with their layers. Run this again after any update:
 
     export TOKEN=change-this-technician-token

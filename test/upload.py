@@ -21,9 +21,10 @@ def add_file(folder, name):
 def refused_names(server):
     for i in range(20):
         add_file("lab", f"plain{i}")
+    unit = r"etc/system-systemd\x2dcryptsetup.slice"
     for name, message in {
         b"Apps/Icon\r": r"lab/Apps/Icon\r: a name can't have a control character",
-        rb"etc/system-systemd\x2dcryptsetup.slice": r"lab/etc/system-systemd\x2dcryptsetup.slice: a name can't have a backslash",
+        unit.encode(): f"lab/{unit}: a name can't have a backslash",
         b"caf\xe9/m\xc3\xa9nu": r"lab/caf\xe9/ménu: a name has to be UTF-8, and this one isn't",
         b"C:/boot": "lab/C:/boot: a path can't begin with a drive, such as C:",
     }.items():
@@ -39,6 +40,14 @@ def refused_names(server):
 
     Path("lab", "link\x1b").symlink_to("plain0")
     assert upload_errors("lab", "lab") == "lab/link\\x1b: a setup can only have plain files\n"
+
+    deep, name = Path("deep", *["d" * 200] * 20), "f" * 200
+    deep.mkdir(parents=True)
+    handle = os.open(deep, os.O_RDONLY)
+    os.close(os.open(name, os.O_CREAT, dir_fd=handle))
+    errors = upload_errors("deep", "deep")
+    os.unlink(name, dir_fd=handle)
+    assert errors == f"Failed: [Errno 36] File name too long: '{deep / name}'\n", errors
 
 
 def drawn_names(server):
