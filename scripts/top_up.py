@@ -105,7 +105,10 @@ def expect(stream, data):
 
 
 def read_header(stream, is_checked=True):
-    """Returns the next file's path, size and whether it's executable, or None at the end marker."""
+    """Returns the next file's path, size and whether it's executable, or None at the end marker.
+
+    If it `is_checked`, every byte of the header has to be right, which takes much longer to tell.
+    """
     raw = read_exactly(stream, BLOCK)
     if raw == END_MARKER[:BLOCK]:
         expect(stream, END_MARKER[BLOCK:])
@@ -312,10 +315,10 @@ class Folder:
             if archive.tell() != length:
                 raise Failure(f"layer {layer} isn't the size that the store gave")
 
-    def make_room(self, layers):
-        """Removes the working files and these layers' damaged archives, if the layers will then fit."""
-        waste = self.working_files() + [file for file in map(self.archive, layers) if file.is_file()]
-        if shutil.disk_usage(self.path).free + sum(file.stat().st_size for file in waste) < sum(layers.values()):
+    def make_room(self, sizes):
+        """Removes the working files and some layers' damaged archives, if layers of these sizes will then fit."""
+        waste = self.working_files() + [file for file in map(self.archive, sizes) if file.is_file()]
+        if shutil.disk_usage(self.path).free + sum(file.stat().st_size for file in waste) < sum(sizes.values()):
             return False
         for file in waste:
             file.unlink()
@@ -373,13 +376,14 @@ def requests_for(lacking, arrived):
 
 def download(store, folder, files, visit):
     """Gets the contents that the folder lacks for these layers' files."""
-    lacking = {sha256: size for listed in files.values() for _, sha256, size, _ in listed if sha256 not in folder.places}
+    needed = itertools.chain.from_iterable(files.values())
+    lacking = {sha256: size for _, sha256, size, _ in needed if sha256 not in folder.places}
     for arrived in folder.arrivals():
         folder.recover(arrived, lacking)
 
     # The disk may limit a file's size. Each archive has to fit, and is larger than any of its contents.
     max_size = max((layer["bytes"] for layer in visit["fetch"]), default=0)
-    for fields, missing in list(requests_for(lacking, folder.places)):
+    for fields, missing in requests_for(lacking, folder.places):
         with store.open("/top-ups", {"layers": list(files), "held": visit["sources"], **fields}) as reply:
             try:
                 folder.receive(TopUp(store, reply), ((sha256, lacking[sha256]) for sha256 in missing), max_size)

@@ -1,5 +1,8 @@
 #!/usr/bin/env python3
-"""Takes a technician's folder through random updates, broken runs and damage, and checks every run."""
+"""Takes a technician's folder through random updates, broken runs and damage, and checks every run.
+
+Give it a number to try that many histories.
+"""
 import random
 import re
 import sys
@@ -131,7 +134,8 @@ class History:
 
     def take_step(self):
         mishaps = [self.delete_archive, self.damage_archive, self.damage_arrived_content]
-        self.rng.choice([self.update, self.run, self.cramped_run] * 2 + [self.cut_run] * 4 + [self.tight_run] + mishaps)()
+        runs = [self.run, self.cramped_run] * 2 + [self.cut_run] * 4 + [self.tight_run]
+        self.rng.choice([self.update] * 2 + runs + mishaps)()
 
 
 def whole_within(top_up, size):
