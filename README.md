@@ -83,7 +83,7 @@ about 100 bytes and the path for each file.
 - It first checks each archive that the setups need, and each source. A damaged one is reported, and
   counts as not held.
 - If it fails or is killed, run it again. It keeps the contents that had arrived whole, in working
-  files.
+  files, and asks for just the rest.
 - If the disk has room for the new archives but not for the working files too, it says so, removes
   those, and downloads the remaining layers whole. That's a larger download, and a layer that breaks
   off starts again.
@@ -210,7 +210,8 @@ limit of 1 it gets 500 and publishes nothing.
   the download gets 500, or breaks off short of its length if it has begun. What arrived may have
   the damaged bytes, so unpack only a download that's complete. Uploading the content again mends it.
 - The command checks each content's hash as it arrives, and again as it's copied into a layer. It
-  checks a new layer's list of files against its id, and its archive's size against the visit's.
+  checks a new layer's list of files against its id, and its archive's size against the visit's. A
+  layer that it downloads whole is checked against its id.
 
 **Only tested**
 - Refusing bad paths, a publication's totals, what `GET /setups` and `GET /setups/:name` show, and
@@ -225,11 +226,18 @@ limit of 1 it gets 500 and publishes nothing.
   headers, and tests compare the two at each length of path where a header changes, with and without
   a mark.
 - The rest of the command: damaged archives, cut connections, kills, a failed write, updates between
-  runs, two runs at once and pruning. It has only been run on Linux, with Python 3.11.
+  runs, two runs at once and pruning. It has only been run on Linux, and is tested with Python 3.11.
+- That running the command again finishes the job, that it's sent just the contents that it lacks, and
+  that each setup in `visit.json` unpacks to its version. test/histories.py checks those after each run
+  of a random history. A limit on a file's size stands in for FAT32, and the full disk is a fake one.
+- How long going on takes, by slow/going_on_in_full.py: at most 1.3 times as long as in an empty folder,
+  for up to 60,000 files. Passing over 250,000 contents that arrived for other setups adds 0.7 s.
+- That the upload command refuses just the names that the store does. It has its own copy of the rule.
 - Crashes, power cuts, a full disk, callers who race, and random histories against a plain model.
 - Size, by slow/largest.py: a file of 8 GiB, 1,000 setups in one publication, and 100 setups of
   250,000 files in another. Each publication took under 10 s, and the server about 1.2 GB of memory.
   A visit with `top_up` took under 1 s, for those 100 setups or for 250,000 different contents. The
-  command took up to 12 s and 320 MB for 250,000 files, marked or not, and 35 s and 24 MB for the
-  8 GiB file. The upload command took 9 s for 250,000 small marked files.
+  command took up to 12 s and 320 MB for 250,000 files, marked or not, and 40 s and 24 MB for the
+  8 GiB file. It got two layers of 2.5 GB with files limited to under 4 GiB. The upload command took
+  9 s for 250,000 small marked files.
   test/long_lists.py lowers the limit for 10,000 small setups, and sends the largest visit and top-up.
