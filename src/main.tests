@@ -965,3 +965,108 @@ test "changing only a mark gives a new layer, keeps the old one, and tops up not
     expect visited.json_at("sources") == json.encode(held)
   })
 }
+
+fn names_in(page: Reply) -> List<Text> {
+  List.filled_by(page.int_at("setups.size"), i => page.text_at("setups.{i}.name"))
+}
+
+test "setups are listed 50 to a page, or up to 200 on request" {
+  with_server(() => {
+    names = List.filled_by<Text>(51, i => "s{i.zero_pad(2)}")
+    for name in names { _ = upload(name, []) }
+
+    first = technician().get("/setups")
+    second = technician().get("/setups?from={first.text_at("next")}")
+    expect names_in(first) == names[..50]
+    expect names_in(second) == ["s50"] and second.json_at("next") == "null"
+    expect names_in(technician().get("/setups?limit=200")) == names
+    for limit in [0, 201] {
+      expect technician().get("/setups?limit={limit}").status() == 400
+    }
+  })
+}
+
+test "a name that a setup can't have gets 404" {
+  with_server(() => {
+    allowed: List<Text> = ["a".repeat(100), "A.b_c-9"]
+    refused: List<Text> = ["a".repeat(101), ".art", "a%20b"]
+    for name in allowed { expect put_setup(staff(), name, []).status() == 200 }
+    for name in refused { expect put_setup(staff(), name, []).status() == 404 }
+  })
+}
+
+test "a content's hash in upper case gets 404" {
+  with_server(() => {
+    address = "/contents/{hash_of("tea").upper_ascii()}"
+    expect staff().call_with_bytes("PUT", address, "tea").status() == 404
+  })
+}
+
+test "a visit names at most 1,000 setups, counting repeats" {
+  with_server(() => {
+    _ = upload("art", ["a=tea"])
+    _ = publish(["art"])
+    expect visit(List.filled<Text>(1_000, "art"), []).status() == 200
+    expect visit(List.filled<Text>(1_001, "art"), []).status() == 400
+  })
+}
+
+test "the limit is at most 100" {
+  with_server(() => {
+    _ = upload("art", ["a=tea"])
+    _ = publish(["art"])
+    expect publish_with_limit([], 100).status() == 200
+    expect publish_with_limit([], 101).status() == 400 and layer_limit() == 100
+  })
+}
+
+test "a setup that's removed and uploaded again is unpublished, until it gets its old layer back" {
+  with_server(() => {
+    version = upload("art", ["a=tea"])
+    _ = publish(["art"])
+    first_layers = layers_of("art")
+    expect staff().delete("/setups/art").status() == 204
+
+    _ = upload("art", ["a=tea"])
+    shown = technician().get("/setups/art")
+    expect shown.json_at("published_version") == "null" and shown.json_at("layers") == "null"
+    expect visit(["art"], []).status() == 404
+
+    expect publish(["art"]).int_at("new_bytes") == 0
+    expect technician().get("/setups/art").text_at("published_version") == version
+    expect layers_of("art") == first_layers
+  })
+}
+
+test "regrouping keeps a layer that a setup which isn't named also has" {
+  with_server(() => {
+    upload_art_and_math()
+    _ = upload("spare", ["app=art", "os=kernel"])
+    _ = publish_with_limit(["art", "math", "spare"], 1)
+    (whole, os) = (layer_id(["app=art", "os=kernel"]), layer_id(["os=kernel"]))
+
+    body = `{"setups":["art","math"],"layer_limit":8,"regroup":true}`
+    expect staff().post("/publications", body).status() == 200
+    expect layers_of("art") == [whole] and layers_of("spare") == [whole]
+    expect layers_of("math") == [os, layer_id(["app=math"])].sorted()
+
+    expect regroup(["art", "math", "spare"]).int_at("layer_count") == 3
+    expect layers_of("art") == [os, layer_id(["app=art"])].sorted() and layers_of("math").has(os)
+  })
+}
+
+test "a top-up is shorter than its visit said if a held layer is first published in between" {
+  with_server(() => {
+    _ = upload("art", ["a=tea"])
+    _ = publish(["art"])
+    held = [layer_id(["b=tea"])]
+    visited = top_up_visit(["art"], held)
+    sources = json.decode<List<Text>>(visited.json_at("sources"))
+    expect visited.int_at("top_up_bytes") == 2_048 and sources.is_empty()
+
+    _ = upload("math", ["b=tea"])
+    _ = publish(["math"])
+    expect top_up(fetched_ids(visited), held).bytes().size == 1_024
+    expect top_up(fetched_ids(visited), sources).bytes().size == 2_048
+  })
+}
