@@ -19,6 +19,7 @@ import urllib.error
 import urllib.request
 from contextlib import ExitStack, contextmanager, suppress
 from pathlib import Path
+from typing import NamedTuple
 
 HASH = re.compile("[0-9a-f]{64}")
 ARCHIVE_NAME = re.compile(HASH.pattern + r"\.tar")
@@ -35,6 +36,19 @@ LOCK = ".top-up.lock"  # Only on Windows, which can't lock a folder.
 
 class Failure(Exception):
     pass
+
+
+class File(NamedTuple):
+    """One of a layer's files."""
+
+    path: bytes
+    sha256: str
+    size: int
+    executable: bool
+
+    def listing_line(self):
+        """A layer's id is the hash of these lines."""
+        return b"%s %s%s\n" % (self.sha256.encode(), b"*" if self.executable else b" ", self.path)
 
 
 @contextmanager
@@ -60,7 +74,7 @@ def padding(size):
     return bytes(-size % BLOCK)
 
 
-def header(path, size, executable=False):
+def header_for(path, size, executable=False):
     mode = EXECUTABLE_MODE if executable else PLAIN_MODE
     if len(path) <= MAX_PLAIN_PATH and path.isascii() and size <= MAX_PLAIN_SIZE:
         return plain_header(path, mode, size, b"0")
@@ -104,31 +118,39 @@ def expect(stream, data):
         raise Failure("its padding is wrong")
 
 
-def read_header(stream, is_checked=True):
-    """Returns the next file's path, size and whether it's executable, or None at the end marker.
+class Header(NamedTuple):
+    raw: bytes  # All of it, as it was read.
+    path: bytes
+    size: int
 
-    If it `is_checked`, every byte of the header has to be right, which takes much longer to tell.
-    """
+
+def skim_header(stream):
+    """Returns the next Header, or None at the end marker. It's fast, but misses most damage."""
     raw = read_exactly(stream, BLOCK)
     if raw == END_MARKER[:BLOCK]:
         expect(stream, END_MARKER[BLOCK:])
         return None
-    if re.fullmatch(rb"[0-7]{11}", raw[124:135]):
-        path, size = raw[:100].rstrip(b"\0"), int(raw[124:135], 8)
+    if not re.fullmatch(rb"[0-7]{11}", raw[124:135]):
+        raise Failure("a header is wrong")
+    path, size = raw[:100].rstrip(b"\0"), int(raw[124:135], 8)
 
-        # Damage could give any size here, and real records are shorter than 16 blocks.
-        if raw[156:157] == b"x" and size < 16 * BLOCK:
-            raw += read_exactly(stream, size + len(padding(size)) + BLOCK)
-            if records := re.match(rb"\d+ path=(.*)\n\d+ size=(\d{1,13})\n", raw[BLOCK:]):
-                path, size = records[1], int(records[2])
+    # Damage could give any size here, and real records are shorter than 16 blocks.
+    if raw[156:157] == b"x" and size < 16 * BLOCK:
+        raw += read_exactly(stream, size + len(padding(size)) + BLOCK)
+        if records := re.match(rb"\d+ path=(.*)\n\d+ size=(\d{1,13})\n", raw[BLOCK:]):
+            path, size = records[1], int(records[2])
+    return Header(raw, path, size)
 
-        # The file's own header is the last block.
-        executable = raw[-BLOCK:][100:107] == b"%07o" % EXECUTABLE_MODE
 
-        # With a line break in its path, one file could pass for two in a layer's listing.
-        if not is_checked or (raw == header(path, size, executable) and b"\n" not in path):
-            return path, size, executable
-    raise Failure("a header is wrong")
+def check_header(header):
+    """Fails unless every byte of it is right. Returns whether its file is executable."""
+    raw, path, size = header
+    executable = raw[-BLOCK:][100:107] == b"%07o" % EXECUTABLE_MODE  # The file's own block is the last.
+
+    # With a line break in its path, one file could pass for two in a layer's listing.
+    if raw != header_for(path, size, executable) or b"\n" in path:
+        raise Failure("a header is wrong")
+    return executable
 
 
 def read_content(stream, size, write=None):
@@ -141,11 +163,6 @@ def read_content(stream, size, write=None):
             write(chunk)
         size -= len(chunk)
     return digest.hexdigest()
-
-
-def listing_line(path, sha256, executable):
-    """A layer's id is the hash of these lines."""
-    return b"%s %s%s\n" % (sha256.encode(), b"*" if executable else b" ", path)
 
 
 class Store:
@@ -166,14 +183,12 @@ class Store:
             return json.load(reply)
 
     def files_of(self, layer):
-        """Returns each file's path, hash, size and whether it's executable."""
         with self.open(f"/layers/{layer}") as reply:
             files = [
-                (file["path"].encode(), file["sha256"], file["size"], file.get("executable", False))
+                File(file["path"].encode(), file["sha256"], file["size"], file.get("executable", False))
                 for file in json.load(reply)["files"]
             ]
-        lines = (listing_line(path, sha256, executable) for path, sha256, _, executable in files)
-        if hashlib.sha256(b"".join(lines)).hexdigest() != layer:
+        if hashlib.sha256(b"".join(map(File.listing_line, files))).hexdigest() != layer:
             raise Failure(f"the store's list of files for layer {layer} doesn't match that id")
 
         # Layers can have most of their files in common, so memory keeps one copy of each.
@@ -237,15 +252,14 @@ class Folder:
     def check(self, layer, archive):
         """Fails unless every byte of the archive is right, which its id is enough to tell. Returns its places."""
         listing, places = hashlib.sha256(), {}
-        with archive.open("rb") as file:
-            while entry := read_header(file):
-                path, size, executable = entry
-                offset = file.tell()
-                sha256 = read_content(file, size)
-                expect(file, padding(size))
-                listing.update(listing_line(path, sha256, executable))
-                places[sha256] = archive, offset
-            if file.read(1):
+        with archive.open("rb") as stream:
+            while header := skim_header(stream):
+                executable, offset = check_header(header), stream.tell()
+                file = File(header.path, read_content(stream, header.size), header.size, executable)
+                expect(stream, padding(file.size))
+                listing.update(file.listing_line())
+                places[file.sha256] = archive, offset
+            if stream.read(1):
                 raise Failure("it goes on past its end")
         if listing.hexdigest() != layer:
             raise Failure("its files don't match its id")
@@ -257,8 +271,8 @@ class Folder:
         with writing(arrived, "r+b") as file:
             # There may be far more here than this run needs, so it checks only the contents that it'll use.
             with suppress(Failure):
-                while (entry := read_header(file, is_checked=False)) and file.tell() + entry[1] <= length:
-                    sha256, size, offset = entry[0].decode("latin-1"), entry[1], file.tell()
+                while (header := skim_header(file)) and file.tell() + header.size <= length:
+                    sha256, size, offset = header.path.decode("latin-1"), header.size, file.tell()
                     if sha256 in lacking and read_content(file, size) == sha256:
                         self.places[sha256] = arrived, offset
                     end = file.seek(offset + size)
@@ -271,7 +285,7 @@ class Folder:
         with ExitStack() as open_file:
             file = None
             for sha256, size in contents:
-                expected = header(sha256.encode(), size)
+                expected = header_for(sha256.encode(), size)
                 if read_exactly(top_up, len(expected)) != expected:
                     raise Failure(f"it lacks the content {sha256}")
                 if not file or file.tell() + len(expected) + size > max_size:
@@ -285,7 +299,8 @@ class Folder:
                 file.flush()  # So that it outlasts a kill.
                 self.places[sha256] = arrived, offset
                 expect(top_up, padding(size))
-        if read_header(top_up):
+        if extra := skim_header(top_up):
+            check_header(extra)
             raise Failure("it has a content that wasn't asked for")
 
     @contextmanager
@@ -303,14 +318,14 @@ class Folder:
 
     def rebuild(self, layer, files, length):
         with self.saving(self.archive(layer)) as archive:
-            for path, sha256, size, executable in files:
-                archive.write(header(path, size, executable))
-                source, offset = self.places[sha256]
-                with source.open("rb") as file:
-                    file.seek(offset)
-                    if read_content(file, size, archive.write) != sha256:
+            for file in files:
+                archive.write(header_for(file.path, file.size, file.executable))
+                source, offset = self.places[file.sha256]
+                with source.open("rb") as stream:
+                    stream.seek(offset)
+                    if read_content(stream, file.size, archive.write) != file.sha256:
                         raise Failure(f"{source} changed while it was in use")
-                archive.write(padding(size))
+                archive.write(padding(file.size))
             archive.write(END_MARKER)
             if archive.tell() != length:
                 raise Failure(f"layer {layer} isn't the size that the store gave")
@@ -377,7 +392,7 @@ def requests_for(lacking, arrived):
 def download(store, folder, files, visit):
     """Gets the contents that the folder lacks for these layers' files."""
     needed = itertools.chain.from_iterable(files.values())
-    lacking = {sha256: size for _, sha256, size, _ in needed if sha256 not in folder.places}
+    lacking = {file.sha256: file.size for file in needed if file.sha256 not in folder.places}
     for arrived in folder.arrivals():
         folder.recover(arrived, lacking)
 
