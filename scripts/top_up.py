@@ -51,15 +51,55 @@ class File(NamedTuple):
         return b"%s %s%s\n" % (self.sha256.encode(), b"*" if self.executable else b" ", self.path)
 
 
+class Place(NamedTuple):
+    """Where the folder has a content whose hash has been checked."""
+
+    path: Path
+    offset: int
+
+
+# Writing in the folder.
+
+
+def lock(folder):
+    """Keeps other runs out of the working files until this process ends, however it does."""
+    try:
+        if os.name == "nt":
+            import msvcrt
+
+            handle = os.open(folder / LOCK, os.O_RDWR | os.O_CREAT | os.O_TEMPORARY)
+            msvcrt.locking(handle, msvcrt.LK_NBLCK, 1)
+        else:
+            import fcntl
+
+            fcntl.flock(os.open(folder, os.O_RDONLY), fcntl.LOCK_EX | fcntl.LOCK_NB)
+    except OSError as reason:
+        raise Failure(f"can't lock {folder}, so another run may be using it: {reason}")
+
+
 @contextmanager
 def writing(path, mode, shown_as=None):
     """Opens a file, and adds its name to an error that has none, such as a failed write's."""
     try:
-        with path.open(mode) as file:
-            yield file
+        with path.open(mode) as stream:
+            yield stream
     except OSError as reason:
         reason.filename = reason.filename or str(shown_as or path)
         raise
+
+
+@contextmanager
+def saving(target):
+    """Gives a file to write, which gets the target's name only once all of it is on the disk."""
+    partial = target.with_name(PARTIAL)
+    try:
+        with writing(partial, "wb", shown_as=target) as stream:
+            yield stream
+            stream.flush()
+            os.fsync(stream.fileno())
+        partial.replace(target)
+    finally:
+        partial.unlink(missing_ok=True)
 
 
 # The archive format. These have to be the very bytes that src/archive.stet writes.
@@ -165,6 +205,39 @@ def read_content(stream, size, write=None):
     return digest.hexdigest()
 
 
+def check_archive(path, layer):
+    """Fails unless every byte of it is right, which the layer's id is enough to tell. Returns its contents' places."""
+    listing, places = hashlib.sha256(), {}
+    with path.open("rb") as stream:
+        while header := skim_header(stream):
+            executable, offset = check_header(header), stream.tell()
+            file = File(header.path, read_content(stream, header.size), header.size, executable)
+            expect(stream, padding(file.size))
+            listing.update(file.listing_line())
+            places[file.sha256] = Place(path, offset)
+        if stream.read(1):
+            raise Failure("it goes on past its end")
+    if listing.hexdigest() != layer:
+        raise Failure("its files don't match its id")
+    return places
+
+
+def write_archive(archive, files, places):
+    """Copies each file's content from its place, and checks its hash again on the way."""
+    for file in files:
+        archive.write(header_for(file.path, file.size, file.executable))
+        source, offset = places[file.sha256]
+        with source.open("rb") as stream:
+            stream.seek(offset)
+            if read_content(stream, file.size, archive.write) != file.sha256:
+                raise Failure(f"{source} changed while it was in use")
+        archive.write(padding(file.size))
+    archive.write(END_MARKER)
+
+
+# The store, and the two kinds of file that the folder keeps contents in.
+
+
 class Store:
     def __init__(self, url, token):
         self.url, self.token = url.rstrip("/"), token
@@ -207,175 +280,127 @@ class TopUp:
         return data
 
 
-class Folder:
-    def __init__(self, path):
-        self.path = path
-        self.places = {}  # For each content that has been checked, the file that has it and its offset.
-        names = itertools.chain([ARRIVED], (f"{ARRIVED}.{number}" for number in itertools.count(1)))
-        self.new_arrivals = (path / name for name in names if not (path / name).exists())
+class Archives:
+    """The layers in the folder, and what this run knows of them."""
 
-    def lock(self):
-        """Keeps other runs out of the working files until this process ends, however it does."""
-        try:
-            if os.name == "nt":
-                import msvcrt
+    def __init__(self, folder):
+        self.folder = folder
+        self.sound, self.damaged = set(), set()  # A layer that hasn't been checked is in neither.
+        self.places = {}  # For the contents of the archives that passed a check.
 
-                handle = os.open(self.path / LOCK, os.O_RDWR | os.O_CREAT | os.O_TEMPORARY)
-                msvcrt.locking(handle, msvcrt.LK_NBLCK, 1)
-            else:
-                import fcntl
-
-                fcntl.flock(os.open(self.path, os.O_RDONLY), fcntl.LOCK_EX | fcntl.LOCK_NB)
-        except OSError as reason:
-            raise Failure(f"can't lock {self.path}, so another run may be using it: {reason}")
-
-    def archive(self, layer):
-        return self.path / f"{layer}.tar"
+    def path_of(self, layer):
+        return self.folder / f"{layer}.tar"
 
     def layers(self):
-        return {file.stem for file in self.path.iterdir() if ARCHIVE_NAME.fullmatch(file.name) and file.is_file()}
+        return {path.stem for path in self.folder.iterdir() if ARCHIVE_NAME.fullmatch(path.name) and path.is_file()}
 
-    def listed_setups(self):
-        """Returns the setups in visit.json by name, or none if it can't be understood."""
-        with suppress(OSError, ValueError, KeyError, TypeError, RecursionError):
-            setups = json.loads((self.path / VISIT).read_bytes())["setups"]
-            if all(map(is_setup, setups)):
-                return {setup["name"]: setup for setup in setups}
-        return {}
+    def check(self, layer):
+        try:
+            self.places.update(check_archive(self.path_of(layer), layer))
+            self.sound.add(layer)
+        except (Failure, OSError) as reason:
+            print(f"{self.path_of(layer)} is damaged, so it counts as not held: {reason}", file=sys.stderr)
+            self.damaged.add(layer)
 
-    def arrivals(self):
-        return [file for file in self.path.iterdir() if ARRIVED_NAME.fullmatch(file.name)]
+    @contextmanager
+    def saving(self, layer):
+        """Gives a file to write the layer's archive in. The caller has to fail unless what it wrote is right."""
+        with saving(self.path_of(layer)) as stream:
+            yield stream
+        self.sound.add(layer)
+        self.damaged.discard(layer)
 
-    def working_files(self):
-        return self.arrivals() + list(self.path.glob(BEGUN))
+    def prune(self, needed):
+        for layer in self.layers() - needed:
+            self.path_of(layer).unlink()
 
-    def check(self, layer, archive):
-        """Fails unless every byte of the archive is right, which its id is enough to tell. Returns its places."""
-        listing, places = hashlib.sha256(), {}
-        with archive.open("rb") as stream:
-            while header := skim_header(stream):
-                executable, offset = check_header(header), stream.tell()
-                file = File(header.path, read_content(stream, header.size), header.size, executable)
-                expect(stream, padding(file.size))
-                listing.update(file.listing_line())
-                places[file.sha256] = archive, offset
-            if stream.read(1):
-                raise Failure("it goes on past its end")
-        if listing.hexdigest() != layer:
-            raise Failure("its files don't match its id")
-        return places
 
-    def recover(self, arrived, lacking):
-        """Finds those of `lacking` that are whole in an earlier run's file, and drops a content that's cut short."""
-        length, end = arrived.stat().st_size, 0
-        with writing(arrived, "r+b") as file:
+class WorkingFiles:
+    """The contents that have arrived in top-ups, which are kept until a run has all of its archives."""
+
+    def __init__(self, folder):
+        self.folder = folder
+        self.places = {}  # For the contents here that this run needs.
+        names = itertools.chain([ARRIVED], (f"{ARRIVED}.{number}" for number in itertools.count(1)))
+        self.unused_paths = (folder / name for name in names if not (folder / name).exists())
+
+    def paths(self):
+        """Has what an older copy of this command left too, so that it's removed with the rest."""
+        return [path for path in self.folder.iterdir() if ARRIVED_NAME.fullmatch(path.name) or path.name == BEGUN]
+
+    def recover(self, needed):
+        """Finds those of these contents that earlier runs got whole."""
+        for path in self.paths():
+            if path.name != BEGUN:
+                self.recover_from(path, needed)
+
+    def recover_from(self, path, needed):
+        """Also drops a last content that's cut short, and removes the file if that leaves nothing."""
+        length, end = path.stat().st_size, 0
+        with writing(path, "r+b") as stream:
             # There may be far more here than this run needs, so it checks only the contents that it'll use.
             with suppress(Failure):
-                while (header := skim_header(file)) and file.tell() + header.size <= length:
-                    sha256, size, offset = header.path.decode("latin-1"), header.size, file.tell()
-                    if sha256 in lacking and read_content(file, size) == sha256:
-                        self.places[sha256] = arrived, offset
-                    end = file.seek(offset + size)
-            file.truncate(end)
+                while (header := skim_header(stream)) and (offset := stream.tell()) + header.size <= length:
+                    sha256 = header.path.decode("latin-1")
+                    if sha256 in needed and read_content(stream, header.size) == sha256:
+                        self.places[sha256] = Place(path, offset)
+                    end = stream.seek(offset + header.size)
+            stream.truncate(end)
         if not end:
-            arrived.unlink()
+            path.unlink()
 
     def receive(self, top_up, contents, max_size):
         """Keeps a top-up in new files of up to `max_size`. It has to have just these hashes and sizes."""
         with ExitStack() as open_file:
-            file = None
+            stream = None
             for sha256, size in contents:
                 expected = header_for(sha256.encode(), size)
                 if read_exactly(top_up, len(expected)) != expected:
                     raise Failure(f"it lacks the content {sha256}")
-                if not file or file.tell() + len(expected) + size > max_size:
+                if not stream or stream.tell() + len(expected) + size > max_size:
                     open_file.close()
-                    arrived = next(self.new_arrivals)
-                    file = open_file.enter_context(writing(arrived, "xb"))
-                file.write(expected)
-                offset = file.tell()
-                if read_content(top_up, size, file.write) != sha256:
+                    path = next(self.unused_paths)
+                    stream = open_file.enter_context(writing(path, "xb"))
+                stream.write(expected)
+                offset = stream.tell()
+                if read_content(top_up, size, stream.write) != sha256:
                     raise Failure(f"the content {sha256} arrived damaged")
-                file.flush()  # So that it outlasts a kill.
-                self.places[sha256] = arrived, offset
+                stream.flush()  # So that it outlasts a kill.
+                self.places[sha256] = Place(path, offset)
                 expect(top_up, padding(size))
         if extra := skim_header(top_up):
             check_header(extra)
             raise Failure("it has a content that wasn't asked for")
 
-    @contextmanager
-    def saving(self, target):
-        """Gives a file to write, which gets the target's name only once all of it is on the disk."""
-        partial = self.path / PARTIAL
-        try:
-            with writing(partial, "wb", shown_as=target) as file:
-                yield file
-                file.flush()
-                os.fsync(file.fileno())
-            partial.replace(target)
-        finally:
-            partial.unlink(missing_ok=True)
 
-    def rebuild(self, layer, files, length):
-        with self.saving(self.archive(layer)) as archive:
-            for file in files:
-                archive.write(header_for(file.path, file.size, file.executable))
-                source, offset = self.places[file.sha256]
-                with source.open("rb") as stream:
-                    stream.seek(offset)
-                    if read_content(stream, file.size, archive.write) != file.sha256:
-                        raise Failure(f"{source} changed while it was in use")
-                archive.write(padding(file.size))
-            archive.write(END_MARKER)
-            if archive.tell() != length:
-                raise Failure(f"layer {layer} isn't the size that the store gave")
-
-    def make_room(self, sizes):
-        """Removes the working files and some layers' damaged archives, if layers of these sizes will then fit."""
-        waste = self.working_files() + [file for file in map(self.archive, sizes) if file.is_file()]
-        if shutil.disk_usage(self.path).free + sum(file.stat().st_size for file in waste) < sum(sizes.values()):
-            return False
-        for file in waste:
-            file.unlink()
-        return True
-
-
-def is_setup(entry):
-    name, version, layers = entry["name"], entry["version"], entry["layers"]
-    return isinstance(name, str) and isinstance(layers, list) and all(map(HASH.fullmatch, [version, *layers]))
+# The steps of a run, in order.
 
 
 def needed_by(visit):
     return {layer for setup in visit["setups"] for layer in setup["layers"]}
 
 
-def plan_visit(store, folder, setups):
-    """Returns a visit that relies only on archives that have been checked, and the layers found damaged."""
-    present = folder.layers()
-    held, sound = set(present), set()
+def plan_visit(store, archives, setups):
+    """Returns a visit that relies only on archives that have been checked."""
+    held = archives.layers()
     while True:
-        visit, damaged = store.visit(setups, held), set()
-        for layer in sorted((needed_by(visit) | set(visit["sources"])) & (held - sound)):
-            try:
-                folder.places.update(folder.check(layer, folder.archive(layer)))
-                sound.add(layer)
-            except (Failure, OSError) as reason:
-                print(f"{folder.archive(layer)} is damaged, so it counts as not held: {reason}", file=sys.stderr)
-                damaged.add(layer)
-        if not damaged:
-            return visit, present - held
+        visit = store.visit(setups, held)
+        for layer in sorted((needed_by(visit) | set(visit["sources"])) & (held - archives.sound)):
+            archives.check(layer)
+        if held.isdisjoint(archives.damaged):
+            return visit
 
         # Without those there may be more to fetch, and so other sources to check.
-        held -= damaged
+        held -= archives.damaged
 
 
-def requests_for(lacking, arrived):
-    """Yields the fields of each request for what's lacking and hasn't arrived, and the hashes that it'll get.
+def requests_for(needed, arrived):
+    """Yields the fields of each request for the needed contents that haven't arrived, and the hashes that it'll get.
 
     There's at most one, unless more than MAX_SKIPPED arrived contents lie past a missing one.
     """
     fields, missing = {}, []
-    for sha256 in sorted(lacking):
+    for sha256 in sorted(needed):
         if sha256 not in arrived:
             missing.append(sha256)
         elif not missing:
@@ -389,73 +414,108 @@ def requests_for(lacking, arrived):
         yield fields, missing
 
 
-def download(store, folder, files, visit):
-    """Gets the contents that the folder lacks for these layers' files."""
-    needed = itertools.chain.from_iterable(files.values())
-    lacking = {file.sha256: file.size for file in needed if file.sha256 not in folder.places}
-    for arrived in folder.arrivals():
-        folder.recover(arrived, lacking)
+def download_contents(store, working, visit, needed):
+    """Sees that the working files have each needed content. `needed` gives each one's size by its hash."""
+    working.recover(needed)
 
     # The disk may limit a file's size. Each archive has to fit, and is larger than any of its contents.
     max_size = max((layer["bytes"] for layer in visit["fetch"]), default=0)
-    for fields, missing in requests_for(lacking, folder.places):
-        with store.open("/top-ups", {"layers": list(files), "held": visit["sources"], **fields}) as reply:
+    layers = [layer["id"] for layer in visit["fetch"]]
+    for fields, missing in requests_for(needed, working.places):
+        with store.open("/top-ups", {"layers": layers, "held": visit["sources"], **fields}) as reply:
             try:
-                folder.receive(TopUp(store, reply), ((sha256, lacking[sha256]) for sha256 in missing), max_size)
+                working.receive(TopUp(store, reply), ((sha256, needed[sha256]) for sha256 in missing), max_size)
             except Failure as reason:
                 raise Failure(f"the top-up stopped after {store.top_up_bytes} bytes: {reason}")
 
 
-def download_whole(store, folder, layer, length):
-    with store.open(f"/layers/{layer}/tar") as reply, folder.saving(folder.archive(layer)) as file:
+def rebuild(archives, layer, length, files, places):
+    with archives.saving(layer) as archive:
+        write_archive(archive, files, places)
+        if archive.tell() != length:
+            raise Failure(f"layer {layer} isn't the size that the store gave")
+
+
+def make_room(archives, working, lengths):
+    """Removes the working files and some layers' damaged archives, if layers of these lengths will then fit."""
+    waste = working.paths() + [path for path in map(archives.path_of, lengths) if path.is_file()]
+    if shutil.disk_usage(archives.folder).free + sum(path.stat().st_size for path in waste) < sum(lengths.values()):
+        return False
+    for path in waste:
+        path.unlink()
+    return True
+
+
+def download_whole(store, archives, layer, length):
+    with store.open(f"/layers/{layer}/tar") as reply, archives.saving(layer) as archive:
         try:
-            read_content(reply, length, file.write)
-            file.flush()
-            folder.check(layer, folder.path / PARTIAL)
+            read_content(reply, length, archive.write)
+            archive.flush()
+            check_archive(archives.folder / PARTIAL, layer)
         except Failure as reason:
             raise Failure(f"the download of layer {layer} went wrong: {reason}")
 
 
-def fetch(store, folder, visit):
+def fetch(store, archives, working, visit):
     """Gives the folder each archive in the visit's `fetch`, and leaves no working file."""
     left = {layer["id"]: layer["bytes"] for layer in visit["fetch"]}
     files = {layer: store.files_of(layer) for layer in left}
-    (folder.path / PARTIAL).unlink(missing_ok=True)  # One that a killed run left would only take up room.
+    (archives.folder / PARTIAL).unlink(missing_ok=True)  # One that a killed run left would only take up room.
     try:
-        download(store, folder, files, visit)
+        all_files = itertools.chain.from_iterable(files.values())
+        needed = {file.sha256: file.size for file in all_files if file.sha256 not in archives.places}
+        download_contents(store, working, visit, needed)
+        places = {**archives.places, **working.places}
         for layer in files:
-            folder.rebuild(layer, files[layer], left[layer])
+            rebuild(archives, layer, left[layer], files[layer], places)
             del left[layer]
     except OSError as reason:
-        if reason.errno != errno.ENOSPC or not folder.make_room(left):
+        if reason.errno != errno.ENOSPC or not make_room(archives, working, left):
             raise
         print(f"The disk is full, so {sum(left.values())} bytes come as whole layers instead.", file=sys.stderr)
         for layer, length in left.items():
-            download_whole(store, folder, layer, length)
-    for file in folder.working_files():
-        file.unlink()
+            download_whole(store, archives, layer, length)
+    for path in working.paths():
+        path.unlink()
 
 
-def earlier_setups(folder, visit, damaged):
+def is_setup(entry):
+    name, version, layers = entry["name"], entry["version"], entry["layers"]
+    return isinstance(name, str) and isinstance(layers, list) and all(map(HASH.fullmatch, [version, *layers]))
+
+
+def listed_setups(folder):
+    """Returns the setups in visit.json, once for each name, or none if it can't be understood."""
+    with suppress(OSError, ValueError, KeyError, TypeError, RecursionError):
+        setups = json.loads((folder / VISIT).read_bytes())["setups"]
+        if all(map(is_setup, setups)):
+            return list({setup["name"]: setup for setup in setups}.values())
+    return []
+
+
+def earlier_setups(archives, visit):
     """Returns the other setups in visit.json that can still be unpacked, as far as this run knows."""
     names = {setup["name"] for setup in visit["setups"]}
-    usable = folder.layers() - (damaged - needed_by(visit))
-    listed = folder.listed_setups().values()
+    usable = archives.layers() - archives.damaged
+    listed = listed_setups(archives.folder)
     return [setup for setup in listed if setup["name"] not in names and usable.issuperset(setup["layers"])]
 
 
+def save_visit(folder, visit, earlier):
+    with saving(folder / VISIT) as stream:
+        stream.write(json.dumps({**visit, "setups": visit["setups"] + earlier}, separators=(",", ":")).encode())
+
+
 def main(url, path, *setups, prune):
-    store, folder = Store(url, os.environ["TOKEN"]), Folder(Path(path))
-    folder.path.mkdir(parents=True, exist_ok=True)
-    folder.lock()
-    visit, damaged = plan_visit(store, folder, setups)
-    fetch(store, folder, visit)
-    listed = visit["setups"] + ([] if prune else earlier_setups(folder, visit, damaged))
-    with folder.saving(folder.path / VISIT) as file:
-        file.write(json.dumps({**visit, "setups": listed}, separators=(",", ":")).encode())
+    store, folder = Store(url, os.environ["TOKEN"]), Path(path)
+    folder.mkdir(parents=True, exist_ok=True)
+    lock(folder)
+    archives = Archives(folder)
+    visit = plan_visit(store, archives, setups)
+    fetch(store, archives, WorkingFiles(folder), visit)
+    save_visit(folder, visit, [] if prune else earlier_setups(archives, visit))
     if prune:
-        for layer in folder.layers() - needed_by(visit):
-            folder.archive(layer).unlink()
+        archives.prune(needed_by(visit))
     print(f"Downloaded {store.top_up_bytes} bytes of top-up.")
 
 
