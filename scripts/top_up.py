@@ -29,7 +29,7 @@ MAX_SKIPPED = 100_000  # A top-up's request has room for this many, however many
 # The working files.
 ARRIVED = ".top-up.arrived"  # Each downloaded content after its header, with no padding.
 ARRIVED_NAME = re.compile(re.escape(ARRIVED) + r"(\.[0-9]+)?")  # Any further ones are numbered.
-BEGUN = ".top-up.begun"  # Only left by older copies of this command.
+BEGUN = ".top-up.begun"  # Only left by older copies of this command, and never read.
 PARTIAL = ".top-up.partial"  # The file that's being saved.
 LOCK = ".top-up.lock"  # Only on Windows, which can't lock a folder.
 
@@ -325,7 +325,7 @@ class WorkingFiles:
         self.unused_paths = (folder / name for name in names if not (folder / name).exists())
 
     def paths(self):
-        """Has what an older copy of this command left too, so that it's removed with the rest."""
+        """These include BEGUN if an older copy of this command left one, so that it's removed with the rest."""
         return [path for path in self.folder.iterdir() if ARRIVED_NAME.fullmatch(path.name) or path.name == BEGUN]
 
     def recover(self, needed):
@@ -373,7 +373,7 @@ class WorkingFiles:
             raise Failure("it has a content that wasn't asked for")
 
 
-# The steps of a run, in order.
+# The steps of a run: plan the visit, fetch its layers in one of two ways, and save visit.json.
 
 
 def needed_by(visit):
@@ -429,52 +429,67 @@ def download_contents(store, working, visit, needed):
                 raise Failure(f"the top-up stopped after {store.top_up_bytes} bytes: {reason}")
 
 
-def rebuild(archives, layer, length, files, places):
-    with archives.saving(layer) as archive:
-        write_archive(archive, files, places)
-        if archive.tell() != length:
-            raise Failure(f"layer {layer} isn't the size that the store gave")
+def layers_to_fetch(archives, visit):
+    """Returns the length of each layer in the visit's `fetch` that this run hasn't saved yet."""
+    return {layer["id"]: layer["bytes"] for layer in visit["fetch"] if layer["id"] not in archives.sound}
 
 
-def make_room(archives, working, lengths):
-    """Removes the working files and some layers' damaged archives, if layers of these lengths will then fit."""
-    waste = working.paths() + [path for path in map(archives.path_of, lengths) if path.is_file()]
-    if shutil.disk_usage(archives.folder).free + sum(path.stat().st_size for path in waste) < sum(lengths.values()):
-        return False
-    for path in waste:
+def fetch_by_top_up(store, archives, working, visit):
+    """Rebuilds the layers from old archives and a top-up. It downloads least, but needs room for the top-up too."""
+    lengths = layers_to_fetch(archives, visit)
+    files = {layer: store.files_of(layer) for layer in lengths}
+    (archives.folder / PARTIAL).unlink(missing_ok=True)  # One that a killed run left would only take up room.
+
+    all_files = itertools.chain.from_iterable(files.values())
+    needed = {file.sha256: file.size for file in all_files if file.sha256 not in archives.places}
+    download_contents(store, working, visit, needed)
+
+    places = {**archives.places, **working.places}
+    for layer, length in lengths.items():
+        with archives.saving(layer) as archive:
+            write_archive(archive, files[layer], places)
+            if archive.tell() != length:
+                raise Failure(f"layer {layer} isn't the size that the store gave")
+
+
+def waste_in(archives, working, visit):
+    """Returns the files that whole layers make useless: the working files, and those layers' damaged archives."""
+    to_replace = map(archives.path_of, layers_to_fetch(archives, visit))
+    return working.paths() + [path for path in to_replace if path.is_file()]
+
+
+def whole_layers_fit(archives, working, visit):
+    room = shutil.disk_usage(archives.folder).free
+    room += sum(path.stat().st_size for path in waste_in(archives, working, visit))
+    return room >= sum(layers_to_fetch(archives, visit).values())
+
+
+def fetch_whole_layers(store, archives, working, visit):
+    """Downloads the layers as they are, which needs no more room than their archives."""
+    for path in waste_in(archives, working, visit):
         path.unlink()
-    return True
 
-
-def download_whole(store, archives, layer, length):
-    with store.open(f"/layers/{layer}/tar") as reply, archives.saving(layer) as archive:
-        try:
-            read_content(reply, length, archive.write)
-            archive.flush()
-            check_archive(archives.folder / PARTIAL, layer)
-        except Failure as reason:
-            raise Failure(f"the download of layer {layer} went wrong: {reason}")
+    lengths = layers_to_fetch(archives, visit)
+    print(f"The disk is full, so {sum(lengths.values())} bytes come as whole layers instead.", file=sys.stderr)
+    for layer, length in lengths.items():
+        with store.open(f"/layers/{layer}/tar") as reply, archives.saving(layer) as archive:
+            try:
+                read_content(reply, length, archive.write)
+                archive.flush()
+                check_archive(archives.folder / PARTIAL, layer)
+            except Failure as reason:
+                raise Failure(f"the download of layer {layer} went wrong: {reason}")
 
 
 def fetch(store, archives, working, visit):
     """Gives the folder each archive in the visit's `fetch`, and leaves no working file."""
-    left = {layer["id"]: layer["bytes"] for layer in visit["fetch"]}
-    files = {layer: store.files_of(layer) for layer in left}
-    (archives.folder / PARTIAL).unlink(missing_ok=True)  # One that a killed run left would only take up room.
     try:
-        all_files = itertools.chain.from_iterable(files.values())
-        needed = {file.sha256: file.size for file in all_files if file.sha256 not in archives.places}
-        download_contents(store, working, visit, needed)
-        places = {**archives.places, **working.places}
-        for layer in files:
-            rebuild(archives, layer, left[layer], files[layer], places)
-            del left[layer]
+        fetch_by_top_up(store, archives, working, visit)
     except OSError as reason:
-        if reason.errno != errno.ENOSPC or not make_room(archives, working, left):
+        # If whole layers won't fit either, it fails, and so keeps what has arrived for the next run.
+        if reason.errno != errno.ENOSPC or not whole_layers_fit(archives, working, visit):
             raise
-        print(f"The disk is full, so {sum(left.values())} bytes come as whole layers instead.", file=sys.stderr)
-        for layer, length in left.items():
-            download_whole(store, archives, layer, length)
+        fetch_whole_layers(store, archives, working, visit)
     for path in working.paths():
         path.unlink()
 
