@@ -107,7 +107,10 @@ def saving(target):
 BLOCK = 512
 END_MARKER = bytes(2 * BLOCK)
 MAX_PLAIN_PATH, MAX_PLAIN_SIZE = 100, (1 << 33) - 1
-PLAIN_MODE, EXECUTABLE_MODE = 0o644, 0o755
+PLAIN_MODE, EXECUTABLE_MODE = b"0000644", b"0000755"
+ROOT, EPOCH = b"0" * 7, b"0" * 11  # Every file's owner and time.
+MAGIC = b"ustar\0" + b"00"
+SIZE_FIELD = re.compile(rb"[0-7]{11}")
 
 
 def padding(size):
@@ -137,10 +140,9 @@ def pax_record(key, value):
 
 
 def plain_header(name, mode, size, kind):
-    before = name.ljust(100, b"\0") + b"%07o\0%07o\0%07o\0%011o\0%011o\0" % (mode, 0, 0, size, 0)
-    after = kind + bytes(100) + b"ustar\0" + b"00"
-    checksum = sum(before + b" " * 8 + after)
-    return (before + b"%06o\0 " % checksum + after).ljust(BLOCK, b"\0")
+    numbers = b"%s\0%s\0%s\0%011o\0%s\0" % (mode, ROOT, ROOT, size, EPOCH)
+    checksum = sum(name + numbers + b" " * 8 + kind + MAGIC)  # It's taken with spaces in its own place.
+    return (name.ljust(100, b"\0") + numbers + b"%06o\0 " % checksum + kind + bytes(100) + MAGIC).ljust(BLOCK, b"\0")
 
 
 def read_exactly(stream, size):
@@ -170,7 +172,7 @@ def skim_header(stream):
     if raw == END_MARKER[:BLOCK]:
         expect(stream, END_MARKER[BLOCK:])
         return None
-    if not re.fullmatch(rb"[0-7]{11}", raw[124:135]):
+    if not SIZE_FIELD.fullmatch(raw[124:135]):
         raise Failure("a header is wrong")
     path, size = raw[:100].rstrip(b"\0"), int(raw[124:135], 8)
 
@@ -185,7 +187,7 @@ def skim_header(stream):
 def check_header(header):
     """Fails unless every byte of it is right. Returns whether its file is executable."""
     raw, path, size = header
-    executable = raw[-BLOCK:][100:107] == b"%07o" % EXECUTABLE_MODE  # The file's own block is the last.
+    executable = raw[-BLOCK:][100:107] == EXECUTABLE_MODE  # The file's own block is the last.
 
     # With a line break in its path, one file could pass for two in a layer's listing.
     if raw != header_for(path, size, executable) or b"\n" in path:
