@@ -16,6 +16,7 @@ from pathlib import Path
 sys.dont_write_bytecode = True
 sys.path.insert(0, str(Path(__file__).resolve().parent.parent / "test"))
 from support import command
+from support.folders import check_folder
 from support.proxy import Proxy
 from support.server import Server
 
@@ -50,7 +51,7 @@ def run_command(server, folder, name):
     printed, errors = process.communicate()
     assert process.returncode == 0, errors
     print(f"command for {name}: {time.time() - started:.0f} s, and {peak} MB of memory. {printed}", end="")
-    command.check_folder(server, folder, [name])
+    check_folder(server, folder, [name])
     return int(printed.split()[1])
 
 
@@ -159,7 +160,7 @@ def top_up_too_large_for_fat32(server, _):
         server.put_setup(name, [(f"f{i}", sha256) for i, sha256 in enumerate(hashes)])
     server.publish(names)
     assert command.succeeds("stick", *names, max_file=(1 << 32) - 1) > 5_000_000_000
-    command.check_folder(server, "stick", names)
+    check_folder(server, "stick", names)
     shutil.rmtree("stick")
 
 

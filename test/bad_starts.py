@@ -5,7 +5,7 @@ import subprocess
 import sys
 
 sys.dont_write_bytecode = True
-from support.command import SCRIPT, UPLOAD
+from support.command import TOP_UP, UPLOAD
 from support.server import STAFF, TECHNICIAN
 
 
@@ -25,7 +25,7 @@ assert "TECHNICIAN_TOKENS: has a token that's also in STAFF_TOKENS" in overlap
 
 for script, words, usage in [
     (UPLOAD, ["art", "lab"], "TOKEN=... scripts/upload.py URL SETUP FOLDER\n"),
-    (SCRIPT, ["bag", "art"], "TOKEN=... scripts/top_up.py URL FOLDER SETUP... [--prune]\n"),
+    (TOP_UP, ["bag", "art"], "TOKEN=... scripts/top_up.py URL FOLDER SETUP... [--prune]\n"),
 ]:
     command = [sys.executable, script, os.environ["URL"], *words]
     assert usage in refusal(command, 1)

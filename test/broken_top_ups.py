@@ -8,12 +8,11 @@ from contextlib import chdir, suppress
 from pathlib import Path
 
 sys.dont_write_bytecode = True
-from support.command import A, B, C, E, check_folder, cut, fails, flip, is_sound, layer_with, publish
-from support.command import samples, snapshot, start, succeeds
+from support.command import cut, fails, start, succeeds
+from support.folders import check_folder, flip, is_sound, layer_with, snapshot
 from support.proxy import Proxy
+from support.samples import A, B, C, E, BOTH, samples
 from support.server import Server
-
-BOTH = ["art", "math"]
 
 
 def in_order(contents):
@@ -21,7 +20,7 @@ def in_order(contents):
 
 
 def cut_connections(server):
-    publish(server, **samples(C))
+    server.put_and_publish(**samples(C))
 
     # C's bytes end at 2,512, D's at 3,672, E's at 4,708 and A's at 1,005,632.
     rests = {0: 1_007_104, 2_511: 1_007_104, 2_512: 1_004_544, 3_000: 1_004_544, 4_708: 1_001_984}
@@ -39,7 +38,7 @@ def cut_connections(server):
 
 
 def killed_download(server):
-    publish(server, **samples(C))
+    server.put_and_publish(**samples(C))
     with Proxy(4_708, stalls=True) as proxy:
         process = start("killed", *BOTH, url=proxy.url)
         deadline = time.time() + 60
@@ -67,7 +66,7 @@ def killed_download(server):
 def changes_between_runs(server):
     # Each of these takes 1,024 bytes of a top-up.
     base, extra = ({f"{name}/{i}": f"{name} {i}".encode() for i in range(200)} for name in ["base", "extra"])
-    publish(server, base=base, extra=extra)
+    server.put_and_publish(base=base, extra=extra)
     for folder in ["added", "twice", "switched", "gaps", "updated"]:
         cut(folder, ["base"], 100 * 1_024)
     arrived = in_order(base.values())[:100]
@@ -95,7 +94,7 @@ def changes_between_runs(server):
     check_folder(server, "gaps", ["base"])
 
     updated = base | {f"base/{i}": f"new {i}".encode() for i in range(50)}
-    publish(server, base=updated)
+    server.put_and_publish(base=updated)
     with Path("updated", ".top-up.begun").open("a") as begun:
         begun.write("\n" + "0" * 64)  # An older command left this, for a layer from another store.
     finish("updated", ["base"], updated, arrived)
@@ -104,7 +103,7 @@ def changes_between_runs(server):
 def long_skip(server):
     files = {f"f{i}": b"%d" % i for i in range(60)}
     contents = in_order(files.values())
-    publish(server, every=files, some={f"g{i}": content for i, content in enumerate(contents) if i % 3})
+    server.put_and_publish(every=files, some={f"g{i}": content for i, content in enumerate(contents) if i % 3})
     cut("bag", ["some"], 40 * 1_024)
 
     # Each request skips up to 7 contents, and the next begins after an eighth.
@@ -116,10 +115,10 @@ def long_skip(server):
 
 
 def full_disk(server):
-    publish(server, **samples(B))
+    server.put_and_publish(**samples(B))
     succeeds("full", *BOTH)
     before, old_system = snapshot("full"), layer_with("full", B)
-    publish(server, **samples(C))
+    server.put_and_publish(**samples(C))
     assert "too large" in fails("full", *BOTH, "--prune", max_file=500_000)
     assert before.items() <= snapshot("full").items()
     assert all(is_sound(server, archive) for archive in Path("full").glob("*.tar"))
@@ -129,11 +128,11 @@ def full_disk(server):
 
 def killed_rebuild(server):
     files = {f"copy{i}": A for i in range(100)}
-    publish(server, large=files)
+    server.put_and_publish(large=files)
     succeeds("large", "large")
     [old] = server.layers_of("large")
     old_visit = snapshot("large", "visit.json")
-    publish(server, large=files | {"copy0": B})
+    server.put_and_publish(large=files | {"copy0": B})
 
     # It's killed once it has written part of the new archive.
     process = start("large", "large")
@@ -151,7 +150,7 @@ def killed_rebuild(server):
 
 
 def damaged_store(server):
-    publish(server, **samples(C))
+    server.put_and_publish(**samples(C))
     flip(Path("data", "contents", hashlib.sha256(A).hexdigest()), 0)
     assert "the top-up stopped" in fails("unlucky", *BOTH)
     assert not snapshot("unlucky", "[!.]*")

@@ -6,7 +6,9 @@ from contextlib import chdir
 from pathlib import Path
 
 sys.dont_write_bytecode = True
-from support.command import B, C, D, E, check_folder, flip, layer_with, publish, setups_in, succeeds, unpacked_files
+from support.command import succeeds
+from support.folders import check_folder, flip, layer_with, setups_in, unpacked_files
+from support.samples import B, C, D, E
 from support.server import Server
 
 
@@ -25,13 +27,13 @@ def check_lists(folder, **setups):
 
 def one_at_a_time(server):
     old, new = with_system(B), with_system(C)
-    publish(server, **old)
+    server.put_and_publish(**old)
     succeeds("bag", "art")
     [old_art] = setups_in("bag")
     succeeds("bag", "math")
     check_lists("bag", math=old["math"], art=old["art"])
 
-    publish(server, **new)
+    server.put_and_publish(**new)
     visit = server.visit(["math"], sorted(file.stem for file in Path("bag").glob("*.tar")), top_up=True)
     assert succeeds("bag", "math") == 3_584
     assert json.loads(Path("bag", "visit.json").read_bytes()) == visit | {"setups": visit["setups"] + [old_art]}
@@ -48,7 +50,7 @@ def one_at_a_time(server):
 
 def damaged_archives(server):
     setups = with_system(B)
-    publish(server, **setups, blank={})
+    server.put_and_publish(**setups, blank={})
     succeeds("bag", "blank", "art", "art", "math")
     system, paint = layer_with("bag", B), layer_with("bag", D)
 
@@ -59,13 +61,13 @@ def damaged_archives(server):
     assert names_in("bag") == ["math", "blank", "art"]
 
     # Now it's checked as a source, and isn't rebuilt.
-    publish(server, math=setups["math"] | {"demo": D})
+    server.put_and_publish(math=setups["math"] | {"demo": D})
     succeeds("bag", "math", damaged=[paint])
     assert names_in("bag") == ["math", "blank"]
 
 
 def unreadable_lists(server):
-    publish(server, **with_system(B))
+    server.put_and_publish(**with_system(B))
     succeeds("bag", "art", "math")
     art = setups_in("bag")[0]
     wrong = [None, 1, "art", [], {}, {"name": "art"}, art | {"name": ["art"]}, art | {"version": None}]

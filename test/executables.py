@@ -7,14 +7,11 @@ from contextlib import chdir
 from pathlib import Path
 
 sys.dont_write_bytecode = True
-from support.command import B, C, D, E, check_folder, fails, publish, succeeds, unpack, upload
+from support.command import fails, succeeds, upload
+from support.folders import check_folder, unpack
 from support.proxy import Proxy
+from support.samples import B, D, E, ART, BOTH, MATH, PROGRAMS
 from support.server import Server
-
-BOTH = ["art", "math"]
-SYSTEM = {"os/sh": B, "os/conf": C}
-ART, MATH = SYSTEM | {"bin/paint": D}, SYSTEM | {"graph": E}
-PROGRAMS = ["bin/paint", "os/sh"]
 
 
 def modes_in(stream):
@@ -29,7 +26,7 @@ def unpacked_modes(folder, name):
 
 
 def marked_setups(server):
-    publish(server, marked=PROGRAMS, art=ART, math=MATH)
+    server.put_and_publish(marked=PROGRAMS, art=ART, math=MATH)
     layers = [layer["id"] for layer in server.visit(BOTH)["fetch"]]
     assert list(modes_in(server.top_up(layers)).values()) == [0o644] * 4
     assert succeeds("bag", *BOTH) == 7_680
@@ -38,7 +35,7 @@ def marked_setups(server):
 
     # A content that's held with a mark is needed without one, and the other way around.
     long_path = "bin/" + "x" * 150
-    publish(server, marked=PROGRAMS + [long_path], art=ART | {"doc/paint.txt": D, long_path: E})
+    server.put_and_publish(marked=PROGRAMS + [long_path], art=ART | {"doc/paint.txt": D, long_path: E})
     assert succeeds("bag", *BOTH) == 0
     check_folder(server, "bag", BOTH)
     programs = dict.fromkeys(PROGRAMS + [long_path], 0o755)
@@ -50,14 +47,14 @@ def changed_marks(server):
     # A path that begins with a star mustn't be taken for a marked one.
     files = {"run": B, "*run": B}
     for run, marked in enumerate([[], ["run"], ["*run"], ["run", "*run"], []]):
-        publish(server, marked=marked, art=files)
+        server.put_and_publish(marked=marked, art=files)
         assert succeeds("bag", "art", "--prune") == (2_560 if run == 0 else 0)
         check_folder(server, "bag", ["art"])
         assert unpacked_modes("bag", "art") == {path: 0o755 if path in marked else 0o644 for path in files}
 
 
 def broken_download(server):
-    publish(server, marked=PROGRAMS, art=ART, math=MATH)
+    server.put_and_publish(marked=PROGRAMS, art=ART, math=MATH)
     with Proxy(3_000) as proxy:
         assert "cut short" in fails("bag", *BOTH, url=proxy.url)
     assert succeeds("bag", *BOTH) == 7_680 - 2_560
@@ -73,7 +70,7 @@ def with_mode(archive, at, mode):
 
 
 def wrong_modes(server):
-    publish(server, marked=["a", "é"], art=dict.fromkeys(["a", "b", "é", "ü"], b"tea"))
+    server.put_and_publish(marked=["a", "é"], art=dict.fromkeys(["a", "b", "é", "ü"], b"tea"))
     succeeds("bag", "art")
     [archive] = Path("bag").glob("*.tar")
     intact = archive.read_bytes()

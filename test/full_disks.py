@@ -7,16 +7,17 @@ import tarfile
 from pathlib import Path
 
 sys.dont_write_bytecode = True
-from support.command import check_folder, cut, fails, flip, publish, small_disk, snapshot, start, succeeds
+from support.command import cut, fails, small_disk, start, succeeds
+from support.folders import check_folder, flip, snapshot
 from support.proxy import Proxy
+from support.samples import BOTH
 from support.server import Server
-
-BOTH = ["art", "math"]
 
 
 def publish_both(server):
     """Each has one archive of 2,689,024 bytes."""
-    publish(server, **{name: {f"f{i}": f"{name} {i}".encode().ljust(10_000) for i in range(250)} for name in BOTH})
+    setups = {name: {f"f{i}": f"{name} {i}".encode().ljust(10_000) for i in range(250)} for name in BOTH}
+    server.put_and_publish(**setups)
     assert [layer["bytes"] for layer in server.visit(BOTH)["fetch"]] == [2_689_024] * 2
 
 
@@ -45,7 +46,7 @@ def stuck_folder(server):
 
 
 def large_archive(server):
-    publish(server, tiny={"f": b"x"})
+    server.put_and_publish(tiny={"f": b"x"})
     assert "too large: 'small/.top-up.arrived'" in fails("small", "art", max_file=2_000_000)
     assert not snapshot("small", "[!.]*")
     assert succeeds("small", "tiny", max_file=2_000_000) == 2_048

@@ -9,7 +9,8 @@ from contextlib import chdir
 from pathlib import Path
 
 sys.dont_write_bytecode = True
-from support.command import check_folder, cut, fails, flip, publish, succeeds
+from support.command import cut, fails, succeeds
+from support.folders import check_folder, flip
 from support.proxy import Proxy
 from support.server import Server
 
@@ -28,11 +29,11 @@ def finish(server, folder, names, expected, damaged=()):
 
 
 def lost_archive(server, scale, finish):
-    publish(server, art=numbered("app-1", "old", 500 * scale))
+    server.put_and_publish(art=numbered("app-1", "old", 500 * scale))
     succeeds("deleted", "art")
     shutil.copytree("deleted", "damaged")
     [old] = server.layers_of("art")
-    publish(server, art=numbered("app-2", "old", 500 * scale) | numbered("app-2", "new", 50 * scale))
+    server.put_and_publish(art=numbered("app-2", "old", 500 * scale) | numbered("app-2", "new", 50 * scale))
 
     assert "too large" in fails("deleted", "art", max_file=400_000 * scale)
     Path("deleted", f"{old}.tar").unlink()
@@ -46,7 +47,8 @@ def lost_archive(server, scale, finish):
 def added_setup(server, scale, finish):
     counts = {"art": 200 * scale, "math": 100 * scale, "music": 100 * scale}
     system = numbered("os", "os", 200 * scale)
-    publish(server, **{name: system | {f"{name}/empty": b""} | numbered(name, name, counts[name]) for name in counts})
+    setups = {name: system | {f"{name}/empty": b""} | numbered(name, name, counts[name]) for name in counts}
+    server.put_and_publish(**setups)
     cut("bag", ["art"], 389_120 * scale)
     cut("bag", ["art", "math"], 81_920 * scale)
 

@@ -11,7 +11,8 @@ from contextlib import chdir
 from pathlib import Path
 
 sys.dont_write_bytecode = True
-from support.command import flip, is_sound, publish, setups_in, small_disk, start, unpacked_files
+from support.command import small_disk, start
+from support.folders import flip, is_sound, setups_in, unpacked_files
 from support.proxy import Proxy
 from support.server import Server
 
@@ -48,7 +49,7 @@ class History:
     def update(self, names=None):
         system = self.some_files("os")
         setups = {name: system | self.some_files(name) for name in names or self.some_names()}
-        publish(self.server, **setups)
+        self.server.put_and_publish(**setups)
         self.published |= setups
 
     def delete_archive(self):

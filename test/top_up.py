@@ -8,14 +8,14 @@ import tarfile
 from pathlib import Path
 
 sys.dont_write_bytecode = True
-from support.command import B, C, check_folder, fails, flip, layer_with, publish, samples, snapshot, succeeds
+from support.command import fails, succeeds
+from support.folders import check_folder, flip, layer_with, snapshot
+from support.samples import B, C, BOTH, samples
 from support.server import Server
-
-BOTH = ["art", "math"]
 
 
 def updates(server):
-    publish(server, **samples(B))
+    server.put_and_publish(**samples(B))
     assert succeeds("new/bag", *BOTH) == 1_006_080
     check_folder(server, "new/bag", BOTH)
     assert json.loads(Path("new/bag/visit.json").read_bytes()) == server.visit(BOTH, top_up=True)
@@ -26,7 +26,7 @@ def updates(server):
     old_system = layer_with(bag, B)
     shutil.copytree(bag, "copy")
 
-    publish(server, **samples(C))
+    server.put_and_publish(**samples(C))
     Path(bag, "notes.txt").write_text("mine")
     before = snapshot(bag)
     assert "nope" in fails(bag, "art", "nope", "--prune")
@@ -46,13 +46,13 @@ def updates(server):
 
     # A file that has only moved isn't downloaded.
     spare = [f"{layer}.tar" for layer in server.layers_of("art") if layer not in server.layers_of("math")]
-    publish(server, art=samples(C, paint="bin/paint")["art"])
+    server.put_and_publish(art=samples(C, paint="bin/paint")["art"])
     assert succeeds(bag, *BOTH) == 0
     check_folder(server, bag, BOTH, ["notes.txt", *spare])
 
 
 def pruning(server):
-    publish(server, kept={"a": b"kept"}, dropped={"a": b"dropped"}, rotten={"b": b"kept"})
+    server.put_and_publish(kept={"a": b"kept"}, dropped={"a": b"dropped"}, rotten={"b": b"kept"})
     succeeds("pruned", "dropped", "rotten")
     [rotten] = server.layers_of("rotten")
     flip(Path("pruned", f"{rotten}.tar"), 0)
@@ -75,19 +75,19 @@ def awkward_files(server):
     paths += ["q" * length + "😀" for length in range(85, 102)]
     paths += ["é", "a b=c ", " 9 size=1", "Readme", "README", "CON", "a.b", "a/b", "\u2028", "\uffff", "😀"]
     files = {path: b"x" * [0, 1, 511, 512, 513][i % 5] for i, path in enumerate(paths)}
-    publish(server, awkward=files, blank={})
+    server.put_and_publish(awkward=files, blank={})
     assert succeeds("awkward", "awkward", "blank") == server.visit(["awkward"], top_up=True)["top_up_bytes"]
     check_folder(server, "awkward", ["awkward", "blank"])
 
     # Each kind of header is written and read with a mark too.
     [unmarked] = server.layers_of("awkward")
     shutil.copytree("awkward", "marked")
-    publish(server, marked=paths, awkward=files)
+    server.put_and_publish(marked=paths, awkward=files)
     assert succeeds("marked", "awkward") == 0 and succeeds("marked", "awkward") == 0
     check_folder(server, "marked", ["awkward"], [f"{unmarked}.tar"], earlier=["blank"])
 
     # They're all found again in the old archive.
-    publish(server, awkward={f"moved/{i}": content for i, content in enumerate(files.values())})
+    server.put_and_publish(awkward={f"moved/{i}": content for i, content in enumerate(files.values())})
     assert succeeds("awkward", "awkward") == 0
     check_folder(server, "awkward", ["awkward"], [f"{unmarked}.tar"], earlier=["blank"])
 
@@ -96,7 +96,7 @@ def awkward_files(server):
 
 
 def damaged_archives(server):
-    publish(server, small={"plain": b"tea", "é": b"milk"}, other={"plain": b"coffee"})
+    server.put_and_publish(small={"plain": b"tea", "é": b"milk"}, other={"plain": b"coffee"})
     succeeds("small", "small")
     [layer] = server.layers_of("small")
     archive = Path("small", f"{layer}.tar")
@@ -114,7 +114,7 @@ def damaged_archives(server):
         check_folder(server, "small", ["small"])
 
     # One file whose path has a line break can be listed just as two files are.
-    publish(server, pair={"a": b"one", "b": b"two"})
+    server.put_and_publish(pair={"a": b"one", "b": b"two"})
     succeeds("pair", "pair")
     [pair] = server.layers_of("pair")
     forged = tarfile.TarInfo(f"a\n{hashlib.sha256(b'two').hexdigest()}  b")
@@ -123,7 +123,7 @@ def damaged_archives(server):
     assert succeeds("pair", "pair", damaged=[pair]) == 3_072
 
     # A spare archive becomes a source only once the needed one is found damaged, and is checked then.
-    publish(server, small={"moved": b"tea"})
+    server.put_and_publish(small={"moved": b"tea"})
     succeeds("small", "small")
     [moved] = server.layers_of("small")
     flip(archive, 512)

@@ -33,8 +33,9 @@ class Proxy(ThreadingHTTPServer):
 class Handler(BaseHTTPRequestHandler):
     def do_POST(self):
         proxy, sent = self.server, self.rfile.read(int(self.headers.get("Content-Length", 0)))
+        request = urllib.request.Request(os.environ["URL"] + self.path, sent or None, self.headers)
         try:
-            reply = urllib.request.urlopen(urllib.request.Request(os.environ["URL"] + self.path, sent or None, self.headers))
+            reply = urllib.request.urlopen(request)
         except urllib.error.HTTPError as refusal:
             reply = refusal
         body = passed = reply.read()

@@ -5,6 +5,7 @@ import json
 import os
 import subprocess
 import time
+from concurrent.futures import ThreadPoolExecutor
 
 STAFF = "staff-token-for-tests"
 TECHNICIAN = "technician-token-for-tests"
@@ -56,6 +57,15 @@ class Server:
         summary = json.load(self.open("POST", "/publications", {"setups": list(names), **options}))
         print(f"published {len(names)} with {options} in {time.time() - started:.1f} s: {summary}")
         return summary
+
+    def put_and_publish(self, marked=(), **setups):
+        """Each setup is a dict of paths and their bytes. `marked` is the paths that are executable."""
+        for name, files in setups.items():
+            contents = set(files.values())
+            with ThreadPoolExecutor(8) as pool:
+                hashes = dict(zip(contents, pool.map(self.put_content, contents)))
+            self.put_setup(name, [(path, hashes[content]) for path, content in files.items()], marked=marked)
+        self.publish(setups)
 
     def visit(self, names, held=(), **options):
         body = {"setups": list(names), "held": list(held), **options}
