@@ -12,6 +12,7 @@ sys.dont_write_bytecode = True
 sys.path.insert(0, str(Path(__file__).resolve().parent.parent / "test"))
 import going_on
 from support.command import succeeds
+from support.server import run_scenes
 
 
 def seconds_for(folder, names, damaged=()):
@@ -28,4 +29,4 @@ def finish(server, folder, names, expected, damaged=()):
     going_on.finish(server, folder, names, expected, damaged)
 
 
-going_on.run_all(100, finish)
+run_scenes(*going_on.SCENES, scale=100, finish=finish)

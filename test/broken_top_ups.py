@@ -4,15 +4,15 @@ import hashlib
 import shutil
 import sys
 import time
-from contextlib import chdir, suppress
+from contextlib import suppress
 from pathlib import Path
 
 sys.dont_write_bytecode = True
 from support.command import cut, fails, start, succeeds
-from support.folders import check_folder, flip, is_sound, layer_with, snapshot
+from support.folders import check_folder, flip, is_sound, snapshot
 from support.proxy import Proxy
 from support.samples import A, B, C, E, BOTH, samples
-from support.server import Server
+from support.server import run_scenes
 
 
 def in_order(contents):
@@ -114,18 +114,6 @@ def long_skip(server):
     check_folder(server, "bag", ["every"])
 
 
-def full_disk(server):
-    server.put_and_publish(**samples(B))
-    succeeds("full", *BOTH)
-    before, old_system = snapshot("full"), layer_with("full", B)
-    server.put_and_publish(**samples(C))
-    assert "too large" in fails("full", *BOTH, "--prune", max_file=500_000)
-    assert before.items() <= snapshot("full").items()
-    assert all(is_sound(server, archive) for archive in Path("full").glob("*.tar"))
-    assert succeeds("full", *BOTH) == 0
-    check_folder(server, "full", BOTH, [f"{old_system}.tar"])
-
-
 def killed_rebuild(server):
     files = {f"copy{i}": A for i in range(100)}
     server.put_and_publish(large=files)
@@ -159,8 +147,4 @@ def damaged_store(server):
     check_folder(server, "unlucky", BOTH)
 
 
-SCENES = [cut_connections, killed_download, changes_between_runs, long_skip, full_disk, killed_rebuild, damaged_store]
-for scene in SCENES:
-    Path(scene.__name__).mkdir()
-    with chdir(scene.__name__), Server() as server:
-        scene(server)
+run_scenes(cut_connections, killed_download, changes_between_runs, long_skip, killed_rebuild, damaged_store)

@@ -2,14 +2,13 @@
 """Checks that visit.json goes on listing the setups of earlier runs, for as long as they can be unpacked."""
 import json
 import sys
-from contextlib import chdir
 from pathlib import Path
 
 sys.dont_write_bytecode = True
 from support.command import succeeds
 from support.folders import check_folder, flip, layer_with, setups_in, unpacked_files
 from support.samples import B, C, D, E
-from support.server import Server
+from support.server import run_scenes
 
 
 def with_system(system):
@@ -80,7 +79,4 @@ def unreadable_lists(server):
         assert names_in("bag") == ["math"], data
 
 
-for scene in [one_at_a_time, damaged_archives, unreadable_lists]:
-    Path(scene.__name__).mkdir()
-    with chdir(scene.__name__), Server() as server:
-        scene(server)
+run_scenes(one_at_a_time, damaged_archives, unreadable_lists)

@@ -3,7 +3,6 @@
 import stat
 import sys
 import tarfile
-from contextlib import chdir
 from pathlib import Path
 
 sys.dont_write_bytecode = True
@@ -11,7 +10,7 @@ from support.command import fails, succeeds, upload
 from support.folders import check_folder, unpack
 from support.proxy import Proxy
 from support.samples import B, D, E, ART, BOTH, MATH, PROGRAMS
-from support.server import Server
+from support.server import run_scenes
 
 
 def modes_in(stream):
@@ -108,7 +107,4 @@ def uploaded_folder(server):
     assert unpacked_modes("bag", "lab") == expected | {"copy": 0o644, "m700": 0o644, "m600": 0o755}
 
 
-for scene in [marked_setups, changed_marks, broken_download, wrong_modes, uploaded_folder]:
-    Path(scene.__name__).mkdir()
-    with chdir(scene.__name__), Server() as server:
-        scene(server)
+run_scenes(marked_setups, changed_marks, broken_download, wrong_modes, uploaded_folder)

@@ -8,10 +8,10 @@ from pathlib import Path
 
 sys.dont_write_bytecode = True
 from support.command import cut, fails, small_disk, start, succeeds
-from support.folders import check_folder, flip, snapshot
+from support.folders import check_folder, flip, is_sound, layer_with, snapshot
 from support.proxy import Proxy
-from support.samples import BOTH
-from support.server import Server
+from support.samples import B, C, BOTH, samples
+from support.server import run_scenes
 
 
 def publish_both(server):
@@ -22,11 +22,14 @@ def publish_both(server):
 
 
 def large_top_up(server):
+    publish_both(server)
     assert succeeds("stick", *BOTH, max_file=4_000_000) == 5_377_024
     check_folder(server, "stick", BOTH)
 
 
 def stuck_folder(server):
+    publish_both(server)
+
     # This is what the command left when it kept a whole top-up in one file, and that reached the limit.
     layers = [layer["id"] for layer in server.visit(BOTH)["fetch"]]
     top_up = server.top_up(layers).read()
@@ -46,6 +49,7 @@ def stuck_folder(server):
 
 
 def large_archive(server):
+    publish_both(server)
     server.put_and_publish(tiny={"f": b"x"})
     assert "too large: 'small/.top-up.arrived'" in fails("small", "art", max_file=2_000_000)
     assert not snapshot("small", "[!.]*")
@@ -60,12 +64,26 @@ def large_archive(server):
     check_folder(server, "small", ["art"])
 
 
+def large_update(server):
+    server.put_and_publish(**samples(B))
+    succeeds("stick", *BOTH)
+    before, old_system = snapshot("stick"), layer_with("stick", B)
+    server.put_and_publish(**samples(C))
+    assert "too large" in fails("stick", *BOTH, "--prune", max_file=500_000)
+    assert before.items() <= snapshot("stick").items()
+    assert all(is_sound(server, archive) for archive in Path("stick").glob("*.tar"))
+    assert succeeds("stick", *BOTH) == 0
+    check_folder(server, "stick", BOTH, [f"{old_system}.tar"])
+
+
 def little_room(server):
     def finishes(folder, names, capacity):
         process = start(folder, *names, prelude=small_disk(folder, capacity))
         _, errors = process.communicate()
         assert process.returncode == 0 and "whole layers" in errors, errors
         check_folder(server, folder, names)
+
+    publish_both(server)
 
     # There's room for the archives and visit.json, but not for a top-up as well.
     finishes("new", BOTH, 2 * 2_689_024 + 2_000)
@@ -86,7 +104,4 @@ def little_room(server):
     assert not snapshot("unlucky")
 
 
-with Server() as server:
-    publish_both(server)
-    for scene in [large_top_up, stuck_folder, large_archive, little_room]:
-        scene(server)
+run_scenes(large_top_up, stuck_folder, large_archive, large_update, little_room)

@@ -5,14 +5,13 @@ Here the setups have a hundredth of their files. slow/going_on_in_full.py has th
 """
 import shutil
 import sys
-from contextlib import chdir
 from pathlib import Path
 
 sys.dont_write_bytecode = True
 from support.command import cut, fails, succeeds
 from support.folders import check_folder, flip
 from support.proxy import Proxy
-from support.server import Server
+from support.server import run_scenes
 
 
 def numbered(folder, word, count):
@@ -56,12 +55,7 @@ def added_setup(server, scale, finish):
     finish(server, "bag", list(counts), (600 - 380 - 80) * scale * 1_024 + 1_024 + 1_024)
 
 
-def run_all(scale, finish):
-    for scene in [lost_archive, added_setup]:
-        Path(scene.__name__).mkdir()
-        with chdir(scene.__name__), Server() as server:
-            scene(server, scale, finish)
-
+SCENES = [lost_archive, added_setup]
 
 if __name__ == "__main__":
-    run_all(1, finish)
+    run_scenes(*SCENES, scale=1, finish=finish)

@@ -7,14 +7,13 @@ import random
 import re
 import sys
 import tarfile
-from contextlib import chdir
 from pathlib import Path
 
 sys.dont_write_bytecode = True
 from support.command import small_disk, start
 from support.folders import flip, is_sound, setups_in, unpacked_files
 from support.proxy import Proxy
-from support.server import Server
+from support.server import fresh_server
 
 NAMES = ["art", "math", "music"]
 MAX_VISIT_SIZE = 6_000
@@ -148,8 +147,7 @@ def whole_within(top_up, size):
 
 
 for seed in range(int(sys.argv[1]) if sys.argv[1:] else 5):
-    Path(f"seed{seed}").mkdir()
-    with chdir(f"seed{seed}"), Server() as server:
+    with fresh_server(f"seed{seed}") as server:
         print("seed", seed)
         history = History(server, seed)
         for _ in range(40):

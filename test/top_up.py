@@ -11,7 +11,7 @@ sys.dont_write_bytecode = True
 from support.command import fails, succeeds
 from support.folders import check_folder, flip, layer_with, snapshot
 from support.samples import B, C, BOTH, samples
-from support.server import Server
+from support.server import run_scenes
 
 
 def updates(server):
@@ -133,6 +133,4 @@ def damaged_archives(server):
     check_folder(server, "small", ["small"], [archive.name])
 
 
-with Server() as server:
-    for scene in [updates, pruning, awkward_files, damaged_archives]:
-        scene(server)
+run_scenes(updates, pruning, awkward_files, damaged_archives)

@@ -8,7 +8,7 @@ from pathlib import Path
 
 sys.dont_write_bytecode = True
 from support.command import upload, upload_errors
-from support.server import Server
+from support.server import run_scenes
 
 
 def add_file(folder, name):
@@ -74,6 +74,4 @@ def drawn_names(server):
     assert sorted(int(re.search(r"#(\d+): ", line)[1]) for line in lines) == refused
 
 
-with Server() as server:
-    refused_names(server)
-    drawn_names(server)
+run_scenes(refused_names, drawn_names)

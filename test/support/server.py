@@ -6,6 +6,7 @@ import os
 import subprocess
 import time
 from concurrent.futures import ThreadPoolExecutor
+from contextlib import chdir, contextmanager
 
 STAFF = "staff-token-for-tests"
 TECHNICIAN = "technician-token-for-tests"
@@ -83,3 +84,18 @@ class Server:
 
     def download(self, layer):
         return self.open("GET", f"/layers/{layer}/tar", token=TECHNICIAN)
+
+
+@contextmanager
+def fresh_server(folder):
+    """Moves into a new folder, and gives a server there whose store is empty."""
+    os.mkdir(folder)
+    with chdir(folder), Server() as server:
+        yield server
+
+
+def run_scenes(*scenes, **arguments):
+    """Calls each scene with a fresh server, so that none relies on what another has left."""
+    for scene in scenes:
+        with fresh_server(scene.__name__) as server:
+            scene(server, **arguments)
