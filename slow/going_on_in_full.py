@@ -11,7 +11,7 @@ from pathlib import Path
 sys.dont_write_bytecode = True
 sys.path.insert(0, str(Path(__file__).resolve().parent.parent / "test"))
 import going_on
-from support.command import succeeds
+from support.command import finish, succeeds
 from support.server import run_scenes
 
 
@@ -21,12 +21,12 @@ def seconds_for(folder, names, damaged=()):
     return time.time() - started
 
 
-def finish(server, folder, names, expected, damaged=()):
+def time_and_finish(server, folder, names, length, damaged=()):
     again = seconds_for(shutil.copytree(folder, f"{folder}-timed"), names, damaged)
     afresh = seconds_for(f"{folder}-empty", names)
     print(f"{folder}: {again:.1f} s to go on, and {afresh:.1f} s in an empty folder", flush=True)
     assert again <= 2 * afresh
-    going_on.finish(server, folder, names, expected, damaged)
+    finish(server, folder, names, length, damaged)
 
 
-run_scenes(*going_on.SCENES, scale=100, finish=finish)
+run_scenes(*going_on.SCENES, scale=100, finish=time_and_finish)

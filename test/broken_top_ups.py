@@ -8,7 +8,7 @@ from contextlib import suppress
 from pathlib import Path
 
 sys.dont_write_bytecode = True
-from support.command import cut, fails, start, succeeds
+from support.command import cut, fails, finish, start, succeeds
 from support.folders import check_folder, flip, is_sound, snapshot
 from support.proxy import Proxy
 from support.samples import A, B, C, E, BOTH, samples
@@ -69,21 +69,14 @@ def changes_between_runs(server):
     server.put_and_publish(base=base, extra=extra)
     for folder in ["added", "twice", "switched", "gaps", "updated"]:
         cut(folder, ["base"], 100 * 1_024)
-    arrived = in_order(base.values())[:100]
+    bases, extras = in_order(base.values()), in_order(extra.values())
+    arrived, rest = bases[:100], bases[100:]
 
-    def finish(folder, names, files, arrived):
-        with Proxy() as proxy:
-            downloaded = succeeds(folder, *names, url=proxy.url)
-        check_folder(server, folder, names)
-
-        # The store is never even asked for what has arrived, and there's one end marker.
-        assert proxy.top_ups == [in_order(set(files.values()) - set(arrived))]
-        assert downloaded == 1_024 * len(proxy.top_ups[0]) + 1_024
-
-    finish("added", ["base", "extra"], base | extra, arrived)
-    finish("switched", ["extra"], extra, arrived)
+    # The store is never even asked for what has arrived, and there's one end marker.
+    assert finish(server, "added", ["base", "extra"], 300 * 1_024 + 1_024) == in_order(rest + extras)
+    assert finish(server, "switched", ["extra"], 200 * 1_024 + 1_024) == extras
     cut("twice", ["base", "extra"], 20 * 1_024)
-    finish("twice", ["base", "extra"], base | extra, arrived + in_order(extra.values())[:20])
+    assert finish(server, "twice", ["base", "extra"], 280 * 1_024 + 1_024) == in_order(rest + extras[20:])
 
     # Two gaps among the arrived contents cost just those two.
     kept = Path("gaps", ".top-up.arrived")
@@ -97,7 +90,8 @@ def changes_between_runs(server):
     server.put_and_publish(base=updated)
     with Path("updated", ".top-up.begun").open("a") as begun:
         begun.write("\n" + "0" * 64)  # An older command left this, for a layer from another store.
-    finish("updated", ["base"], updated, arrived)
+    lacking = in_order(set(updated.values()) - set(arrived))
+    assert finish(server, "updated", ["base"], len(lacking) * 1_024 + 1_024) == lacking
 
 
 def long_skip(server):

@@ -6,9 +6,8 @@ import tarfile
 from pathlib import Path
 
 sys.dont_write_bytecode = True
-from support.command import fails, succeeds, upload
+from support.command import cut, succeeds, upload
 from support.folders import check_folder, unpack
-from support.proxy import Proxy
 from support.samples import B, D, E, ART, BOTH, MATH, PROGRAMS
 from support.server import run_scenes
 
@@ -54,8 +53,7 @@ def changed_marks(server):
 
 def broken_download(server):
     server.put_and_publish(marked=PROGRAMS, art=ART, math=MATH)
-    with Proxy(3_000) as proxy:
-        assert "cut short" in fails("bag", *BOTH, url=proxy.url)
+    cut("bag", BOTH, 3_000)
     assert succeeds("bag", *BOTH) == 7_680 - 2_560
     check_folder(server, "bag", BOTH)
 

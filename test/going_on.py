@@ -8,9 +8,8 @@ import sys
 from pathlib import Path
 
 sys.dont_write_bytecode = True
-from support.command import cut, fails, succeeds
-from support.folders import check_folder, flip
-from support.proxy import Proxy
+from support.command import cut, fails, finish, succeeds
+from support.folders import flip
 from support.server import run_scenes
 
 
@@ -19,15 +18,7 @@ def numbered(folder, word, count):
     return {f"{folder}/f{i}": f"{word} {i}".encode() for i in range(count)}
 
 
-def finish(server, folder, names, expected, damaged=()):
-    with Proxy() as proxy:
-        downloaded = succeeds(folder, *names, url=proxy.url, damaged=damaged)
-    assert (len(proxy.top_ups), proxy.sent) == (1, expected), (len(proxy.top_ups), proxy.sent, expected)
-    assert downloaded == expected <= server.visit(names, top_up=True)["top_up_bytes"]
-    check_folder(server, folder, names, [f"{layer}.tar" for layer in damaged])
-
-
-def lost_archive(server, scale, finish):
+def lost_archive(server, scale=1, finish=finish):
     server.put_and_publish(art=numbered("app-1", "old", 500 * scale))
     succeeds("deleted", "art")
     shutil.copytree("deleted", "damaged")
@@ -43,7 +34,7 @@ def lost_archive(server, scale, finish):
     finish(server, "damaged", ["art"], 455 * scale * 1_024 + 1_024, damaged=[old])
 
 
-def added_setup(server, scale, finish):
+def added_setup(server, scale=1, finish=finish):
     counts = {"art": 200 * scale, "math": 100 * scale, "music": 100 * scale}
     system = numbered("os", "os", 200 * scale)
     setups = {name: system | {f"{name}/empty": b""} | numbered(name, name, counts[name]) for name in counts}
@@ -58,4 +49,4 @@ def added_setup(server, scale, finish):
 SCENES = [lost_archive, added_setup]
 
 if __name__ == "__main__":
-    run_scenes(*SCENES, scale=1, finish=finish)
+    run_scenes(*SCENES)

@@ -6,6 +6,7 @@ import subprocess
 import sys
 from pathlib import Path
 
+from .folders import check_folder
 from .proxy import Proxy
 from .server import STAFF, TECHNICIAN
 
@@ -65,5 +66,16 @@ def small_disk(folder, capacity):
 
 
 def cut(folder, names, limit):
+    """Makes a run fail, by hanging up after `limit` bytes of top-up."""
     with Proxy(limit) as proxy:
         assert "cut short" in fails(folder, *names, url=proxy.url)
+
+
+def finish(server, folder, names, length, damaged=()):
+    """Goes on after a failed run, which has to take one top-up of this length. Returns that top-up's contents."""
+    with Proxy() as proxy:
+        downloaded = succeeds(folder, *names, url=proxy.url, damaged=damaged)
+    assert (len(proxy.top_ups), proxy.sent) == (1, length), (len(proxy.top_ups), proxy.sent, length)
+    assert downloaded == length <= server.visit(names, top_up=True)["top_up_bytes"]
+    check_folder(server, folder, names, [f"{layer}.tar" for layer in damaged])
+    return proxy.top_ups[0]
