@@ -1,7 +1,7 @@
 #!/usr/bin/env python3
 """Sends the largest requests that the limits allow. It takes some minutes, a few GB of memory and 30 GB of disk.
 
-Run it in an empty folder, with the built program's path in PROGRAM and a free port in PORT.
+Run it in an empty folder, with the built program's path in PROGRAM, a free port in PORT and its address in URL.
 """
 import hashlib
 import random
@@ -55,7 +55,8 @@ def run_command(server, folder, name):
     return int(printed.split()[1])
 
 
-def largest_setups(server, content):
+def largest_setups(server):
+    content = server.put_content(b"tea")
     system = [(f"Windows/WinSxS/{i:064}/{'library' * 10}.dll", content) for i in range(249_999)]
     server.put_setup("too-large", system + [("a", content), ("b", content)], status=400)
     names = [f"large{i}" for i in range(100)]
@@ -72,7 +73,7 @@ def largest_setups(server, content):
     assert run_command(server, "longest", names[0]) == 2_048
 
 
-def most_marks(server, _):
+def most_marks(server):
     # With their marks, these paths all but fill the upload command's request.
     for i in range(250_000):
         path = Path("programs", f"{i // 1_000:03}", f"{i:064}{'program' * 12}.sh")
@@ -95,7 +96,7 @@ def most_marks(server, _):
     shutil.rmtree("programs")
 
 
-def most_contents(server, _):
+def most_contents(server):
     with ThreadPoolExecutor(16) as pool:
         hashes = list(pool.map(server.put_content, (b"%d" % i for i in range(252_000))))
     files = [(f"files/{i}", sha256) for i, sha256 in enumerate(hashes[:250_000])]
@@ -116,7 +117,9 @@ def most_contents(server, _):
     assert run_command(server, "broken", "varied") <= (len(set(hashes[2_000:]) - arrived) + 2) * 1_024
 
 
-def most_setups(server, content):
+def most_setups(server):
+    content = server.put_content(b"tea")
+
     # No two files are needed by the same setups, which is the most work for the planner.
     rng = random.Random(1)
     files = [(f"scattered/{i}", content) for i in range(2_000)]
@@ -132,7 +135,7 @@ def most_setups(server, content):
     check_top_up(server, setups, held[::2])
 
 
-def file_too_large_for_plain_tar(server, _):
+def file_too_large_for_plain_tar(server):
     chunks = [bytes(1 << 20)] * 8_193
     digest = hashlib.sha256()
     for chunk in chunks:
@@ -153,7 +156,7 @@ def file_too_large_for_plain_tar(server, _):
     shutil.rmtree("image")
 
 
-def top_up_too_large_for_fat32(server, _):
+def top_up_too_large_for_fat32(server):
     names = ["art", "math"]
     for name in names:
         hashes = [server.put_content(f"{name} {i}".encode().ljust(10_000_000)) for i in range(250)]
@@ -164,10 +167,19 @@ def top_up_too_large_for_fat32(server, _):
     shutil.rmtree("stick")
 
 
-SCENES = [largest_setups, most_marks, most_contents, most_setups]
-for scene in SCENES + [file_too_large_for_plain_tar, top_up_too_large_for_fat32]:
+SCENES = [
+    largest_setups,
+    most_marks,
+    most_contents,
+    most_setups,
+    file_too_large_for_plain_tar,
+    top_up_too_large_for_fat32,
+]
+
+# Unlike the scenes in test/, these share one store, so that the server is also started on a large one after a kill.
+for scene in SCENES:
     started = time.time()
     with Server() as server:
-        scene(server, server.put_content(b"tea"))
+        scene(server)
         peak = peak_memory(server.process)
     print(f"{scene.__name__}: {time.time() - started:.0f} s, and {peak} MB of memory", flush=True)
