@@ -52,16 +52,29 @@ fn path_of(file: Str) -> Str { file.cut('=').0.trim_suffix("*") }
 
 fn is_marked(file: Str) -> Bool { file.cut('=').0.ends_with("*") }
 
-data SentFile is json.Json { path: Text, sha256: Text, executable: Bool? }
+// `executable` is any JSON, so that a test can send a wrong one.
+data SentFile is json.Json { path: Text, sha256: Text, executable: json.RawJson? }
 
-fn put_setup(client: TestClient, name: Str, files: [Text]) -> Reply {
-  sent = files.map(file => SentFile {
+fn sent_file(file: Str) -> SentFile {
+  SentFile {
     path: path_of(file),
     sha256: hash_of(content_of(file)),
-    executable: if is_marked(file) { true } else { none },
-  })
+    executable: if is_marked(file) { raw_json("true") } else { none },
+  }
+}
 
-  client.put("/setups/{name}", json.object().put("files", sent).finish())
+fn raw_json(text: Str) -> json.RawJson { json.decode<json.RawJson>(text) }
+
+fn SentFile.with_mark(self, mark: Str) -> SentFile {
+  SentFile { ..self, executable: raw_json(mark) }
+}
+
+fn put_files(client: TestClient, name: Str, files: [SentFile]) -> Reply {
+  client.put("/setups/{name}", json.object().put("files", files).finish())
+}
+
+fn put_setup(client: TestClient, name: Str, files: [Text]) -> Reply {
+  put_files(client, name, files.map(file => sent_file(file)))
 }
 
 // Uploads a setup as a client would, sending only the contents that the server lacks. Returns its
@@ -125,8 +138,11 @@ test "a setup's version depends only on its files, and survives a crash" {
   })
 }
 
-fn publish(names: [Text]) -> Reply {
-  staff().post("/publications", json.object().put("setups", names).finish())
+data SentPublication is json.Json { setups: List<Text>, layer_limit: Int?, regroup: Bool? }
+
+fn publish(names: [Text], limit: Int? = none, regroup: Bool? = none) -> Reply {
+  sent = SentPublication { setups: names, layer_limit: limit, regroup }
+  staff().post("/publications", json.encode(sent))
 }
 
 fn layers_of(name: Str) -> List<Text> {
@@ -271,8 +287,10 @@ test "a download that has begun breaks off if a content is damaged, until it's u
   })
 }
 
-fn visit(names: [Text], held: [Text]) -> Reply {
-  technician().post("/visits", json.object().put("setups", names).put("held", held).finish())
+data SentVisit is json.Json { setups: List<Text>, held: List<Text>, top_up: Bool? }
+
+fn visit(names: [Text], held: [Text], top_up: Bool? = none) -> Reply {
+  technician().post("/visits", json.encode(SentVisit { setups: names, held, top_up }))
 }
 
 fn fetched_ids(reply: Reply) -> List<Text> {
@@ -342,11 +360,6 @@ test "setups that are published one at a time come to share a layer" {
   })
 }
 
-fn publish_with_limit(names: [Text], limit: Int) -> Reply {
-  body = json.object().put("setups", names).put("layer_limit", limit).finish()
-  staff().post("/publications", body)
-}
-
 fn layer_limit() -> Int { technician().get("/setups").int_at("layer_limit") }
 
 fn upload_art_and_math() {
@@ -357,31 +370,27 @@ test "the limit is lowered only along with every setup that's over it" {
   with_server(() => {
     upload_art_and_math()
     _ = publish(["art", "math"])
-    refused = publish_with_limit(["art"], 1)
+    refused = publish(["art"], limit: 1)
     expect refused.status() == 409 and refused.text_at("error") == "over_limit"
     expect refused.text_at("field") == "math"
-    expect publish_with_limit([], 0).status() == 400
+    expect publish([], limit: 0).status() == 400
     expect layer_limit() == 8 and layers_of("art").size == 2
 
-    expect publish_with_limit([], 2).status() == 200 and layer_limit() == 2
-    expect publish_with_limit(["art", "math"], 1).status() == 200
+    expect publish([], limit: 2).status() == 200 and layer_limit() == 2
+    expect publish(["art", "math"], limit: 1).status() == 200
     kill()
     start([])
     expect layer_limit() == 1 and layers_of("art") == [layer_id(["app=art", "os=kernel"])]
   })
 }
 
-fn regroup(names: [Text]) -> Reply {
-  staff().post("/publications", json.object().put("setups", names).put("regroup", true).finish())
-}
-
 test "regrouping finds sharing that the setups' old layers hide" {
   with_server(() => {
     upload_art_and_math()
-    _ = publish_with_limit(["art", "math"], 1)
-    expect publish_with_limit(["art", "math"], 2).int_at("new_bytes") == 0
+    _ = publish(["art", "math"], limit: 1)
+    expect publish(["art", "math"], limit: 2).int_at("new_bytes") == 0
 
-    regrouped = regroup(["art", "math"])
+    regrouped = publish(["art", "math"], regroup: true)
     expect regrouped.int_at("layer_count") == 3
     expect ["art", "math"].all(name => layers_of(name).has(layer_id(["os=kernel"])))
   })
@@ -407,23 +416,24 @@ fn install(name: Str) -> List<Text> {
 type Subject = art | math | music
 type SmallLimit = Int where 1 <= it <= 3
 
-// Each pair of bits says whether one of four paths is left out, or which content it has. The
-// second choice differs from the first only in being executable.
-fn files_from(bits: u8) -> List<Text> {
+// A drawn setup, with a pick for each of four paths.
+type FilePicks = [u8; 4]
+
+// Each choice is a file without its path, such as "*=tea", or none to leave that path out.
+fn picked_files(picks: FilePicks, choices: [Text?]) -> List<Text> {
   var files = List<Text>()
-  for path in 0..4 {
-    choice = (bits >> (2 * path)) & 3
-    if choice != 3 {
-      mark = if choice == 1 { "*" } else { "" }
-      files.push("f{path}{mark}={if choice == 2 { "x".repeat(600) } else { "same" }}")
-    }
+  for i, pick in picks {
+    if choices[pick % choices.size] is some(choice) { files.push("f{i}{choice}") }
   }
 
   files
 }
 
+// There are few, so that setups often share a file. The first two differ only in their marks.
+const few_files: List<Text?> = ["=same", "*=same", "={"x".repeat(600)}", none]
+
 type Action =
-  | upload(Subject, u8)
+  | upload(Subject, FilePicks)
   | publish(subjects: Set<Subject>, limit: SmallLimit?, regroup: Bool)
   | remove(Subject)
   | power_cut
@@ -439,13 +449,12 @@ type Model {
   limit: Int = 8,
 }
 
-data SentPublication is json.Json { setups: List<Text>, layer_limit: Int?, regroup: Bool }
-
 fn Model.take_step(edit self, action: Action) {
   match action {
-    :upload(subject, bits) => {
-      _ = upload(subject.name, files_from(bits))
-      @uploaded[subject] = files_from(bits)
+    :upload(subject, picks) => {
+      files = picked_files(picks, few_files)
+      _ = upload(subject.name, files)
+      @uploaded[subject] = files
     }
     :publish(subjects, limit, regroup) => @publish_on_both(subjects, limit, regroup)
     :remove(subject) => {
@@ -463,13 +472,7 @@ fn Model.take_step(edit self, action: Action) {
 }
 
 fn Model.publish_on_both(edit self, subjects: Set<Subject>, new_limit: SmallLimit?, regroup: Bool) {
-  sent = SentPublication {
-    setups: subjects.map(subject => subject.name),
-    layer_limit: new_limit,
-    regroup,
-  }
-
-  status = staff().post("/publications", json.encode(sent)).status()
+  status = publish(subjects.map(subject => subject.name), new_limit, regroup).status()
   limit: Int = new_limit else @limit
   if subjects.any(subject => not @uploaded.has(subject)) {
     expect status == 404
@@ -501,7 +504,7 @@ fn Model.compare(edit self) {
 
 fn archive_of(id: Str) -> List<u8> { technician().get("/layers/{id}/tar").bytes() }
 
-test "the server keeps its promises through any history" (first: [u8; 3], actions: Actions) {
+test "the server keeps its promises through any history" (first: [FilePicks; 3], actions: Actions) {
   set_time_limit(120s)
   with_server(() => {
     var model = Model {}
@@ -540,7 +543,7 @@ test "a publication that races a lower limit never leaves a setup over it" {
   with_server(() => {
     upload_art_and_math()
     replies = simulate(only: [], () => tasks.map_index(2, i => {
-      if i == 0 { publish_with_limit([], 1) } else { publish(["art", "math"]) }
+      if i == 0 { publish([], limit: 1) } else { publish(["art", "math"]) }
     }))
 
     (lowered, published) = (replies[0], replies[1])
@@ -561,10 +564,10 @@ test "a publication that races a lower limit never leaves a setup over it" {
 test "a publication that races a regrouping doesn't undo it" {
   with_server(() => {
     upload_art_and_math()
-    _ = publish_with_limit(["art", "math"], 1)
-    _ = publish_with_limit([], 2)
+    _ = publish(["art", "math"], limit: 1)
+    _ = publish([], limit: 2)
     replies = simulate(only: [], () => tasks.map_index(2, i => {
-      if i == 0 { regroup(["art", "math"]) } else { publish(["art"]) }
+      if i == 0 { publish(["art", "math"], regroup: true) } else { publish(["art"]) }
     }))
 
     expect replies[0].status() == 200
@@ -789,22 +792,17 @@ test "a top-up with a damaged content gets 500, or breaks off if it has begun" {
   })
 }
 
-fn top_up_visit(names: [Text], held: [Text]) -> Reply {
-  body = json.object().put("setups", names).put("held", held).put("top_up", true).finish()
-  technician().post("/visits", body)
-}
-
 test "a visit gives its top-up's length and sources, only if it's asked to" {
   with_server(() => {
     names: List<Text> = ["art", "math"]
     first_layers = publish_samples(:b)
-    new = top_up_visit(names, [])
+    new = visit(names, [], top_up: true)
     expect new.int_at("fetch.size") == 3 and new.int_at("fetch_bytes") == 1_009_664
     expect new.int_at("top_up_bytes") == 1_006_080 and new.json_at("sources") == "[]"
     expect visit(names, []).body == new.body.replace(`,"top_up_bytes":1006080,"sources":[]`, "")
 
     second_layers = publish_samples(:c)
-    changed = top_up_visit(names, first_layers)
+    changed = visit(names, first_layers, top_up: true)
     old_system = json.encode([layer_id(system_files(:b))])
     expect changed.int_at("fetch_bytes") == 1_005_568 and changed.int_at("top_up_bytes") == 3_584
     expect changed.json_at("sources") == old_system and changed.json_at("spare") == old_system
@@ -813,7 +811,7 @@ test "a visit gives its top-up's length and sources, only if it's asked to" {
     d = Sample.d.content()
     _ = upload("art", system_files(:c) + ["bin/paint={d}"])
     _ = publish(["art"])
-    moved = top_up_visit(names, second_layers)
+    moved = visit(names, second_layers, top_up: true)
     paint = layer_id(["paint={d}"])
     demo = layer_id(["demo={d}", "graph={Sample.e.content()}"])
     expect second_layers.size == 4
@@ -828,34 +826,33 @@ fn contents_of(ids: [Text]) -> List<Text> {
   ids.flat_map(id => download(id).map(file => Text(content_of(file))))
 }
 
-// Each byte is a file, at one of four paths and with one of eight contents, of which one is empty.
-// A quarter of them are executable.
-fn files_from_bytes(bytes: [u8; 4]) -> List<Text> {
-  List.filled_by(4, i => {
-    mark = if bytes[i] / 8 % 4 == 1 { "*" } else { "" }
-    "f{i}{mark}={"x".repeat(200 * Int(bytes[i] % 8))}"
-  })
+// Eight contents, of which one is empty. A quarter of the choices are executable.
+fn varied_files() -> List<Text?> {
+  List.filled_by<Text?>(32, i => "{if i / 8 == 1 { "*" } else { "" }}={"x".repeat(200 * (i % 8))}")
 }
 
-type Picks = List<u8> where it.size <= 6
+type HeldPicks = List<u8> where it.size <= 6
 
 test "a top-up is what the layers' own downloads say is lacking" (
-  versions: [[u8; 4]; 4],
-  picks: Picks,
+  versions: [FilePicks; 4],
+  picks: HeldPicks,
 ) {
   set_time_limit(120s)
   with_server(() => {
     names: List<Text> = ["art", "math"]
     var known = List<Text>()
     for round in 0..2 {
-      for i, name in names { _ = upload(name, files_from_bytes(versions[2 * round + i])) }
+      for i, name in names {
+        _ = upload(name, picked_files(versions[2 * round + i], varied_files()))
+      }
+
       _ = publish(names)
       known.append(fetched_ids(visit(names, [])))
     }
 
     held = picks.map(pick => known[pick % known.size])
     held_with_unknown = held + [hash_of("some other store's layer")]
-    visited = top_up_visit(names, held_with_unknown)
+    visited = visit(names, held_with_unknown, top_up: true)
     fetch = fetched_ids(visited)
     (needed, have) = (contents_of(fetch), contents_of(held))
     lacking = named_by_hash(Set.of(needed.filter(content => not have.has(content))).keys()).sorted()
@@ -875,24 +872,14 @@ test "a top-up is what the layers' own downloads say is lacking" (
   })
 }
 
-// A file in a setup's request, with any JSON as its `executable`.
-fn entry_with(path: Str, content: Str, executable: Str) -> Text {
-  `{"path":"` + path + `","sha256":"` + hash_of(content) + `","executable":` + executable + "}"
-}
-
-fn put_entries(name: Str, entries: [Text]) -> Reply {
-  staff().put("/setups/{name}", `{"files":[` + entries.join(",") + "]}")
-}
-
 test "marked files are listed as executable and have mode 755, except in a top-up" {
   with_server(() => {
     (b, c) = (Sample.b.content(), Sample.c.content())
     (d, e) = (Sample.d.content(), Sample.e.content())
     _ = upload("art", ["bin/paint*={d}", "os/sh*={b}", "os/conf={c}"])
     _ = put_content(staff(), e)
-    conf = json.object().put("path", "os/conf").put("sha256", hash_of(c)).finish()
-    math =
-      put_entries("math", [entry_with("os/sh", b, "true"), conf, entry_with("graph", e, "false")])
+    graph = sent_file("graph={e}").with_mark("false")
+    math = put_files(staff(), "math", [sent_file("os/sh*={b}"), sent_file("os/conf={c}"), graph])
     expect math.status() == 200
     summary = publish(["art", "math"])
     expect summary.int_at("layer_count") == 3 and summary.int_at("bytes") == 9_728
@@ -930,7 +917,7 @@ test "a mark that's neither true nor false is refused, and saves nothing" {
   with_server(() => {
     _ = put_content(staff(), "tea")
     for value in [`"yes"`, "1", "null", "0", `"true"`, "[]"] {
-      refused = put_entries("music", [entry_with("a", "tea", value)])
+      refused = put_files(staff(), "music", [sent_file("a=tea").with_mark(value)])
       expect refused.status() == 400 and refused.text_at("field") == "files[0].executable"
       expect technician().get("/setups/music").status() == 404
     }
@@ -942,7 +929,7 @@ test "setups that mark a file differently each keep their own, in any order of p
     expect upload("art", ["os=kernel", "run*=tea"]) != upload("math", ["os=kernel", "run=tea"])
     order: List<List<Text>> = [["art", "math"], ["art"], ["math"]]
     limit = each(1, 8)
-    _ = publish_with_limit(order[each(0..3)], limit)
+    _ = publish(order[each(0..3)], limit)
     expect publish(["art", "math"]).status() == 200
     expect install("art") == ["os=kernel", "run*=tea"]
     expect install("math") == ["os=kernel", "run=tea"]
@@ -960,7 +947,7 @@ test "changing only a mark gives a new layer, keeps the old one, and tops up not
 
     expect publish(["art"]).int_at("new_bytes") == 2_048
     expect install("art") == [after] and download(held[0]) == [before]
-    visited = top_up_visit(["art"], held)
+    visited = visit(["art"], held, top_up: true)
     expect fetched_ids(visited) == [layer_id([after])] and visited.int_at("top_up_bytes") == 1_024
     expect visited.json_at("sources") == json.encode(held)
   })
@@ -1015,8 +1002,8 @@ test "the limit is at most 100" {
   with_server(() => {
     _ = upload("art", ["a=tea"])
     _ = publish(["art"])
-    expect publish_with_limit([], 100).status() == 200
-    expect publish_with_limit([], 101).status() == 400 and layer_limit() == 100
+    expect publish([], limit: 100).status() == 200
+    expect publish([], limit: 101).status() == 400 and layer_limit() == 100
   })
 }
 
@@ -1042,15 +1029,14 @@ test "regrouping keeps a layer that a setup which isn't named also has" {
   with_server(() => {
     upload_art_and_math()
     _ = upload("spare", ["app=art", "os=kernel"])
-    _ = publish_with_limit(["art", "math", "spare"], 1)
+    _ = publish(["art", "math", "spare"], limit: 1)
     (whole, os) = (layer_id(["app=art", "os=kernel"]), layer_id(["os=kernel"]))
 
-    body = `{"setups":["art","math"],"layer_limit":8,"regroup":true}`
-    expect staff().post("/publications", body).status() == 200
+    expect publish(["art", "math"], limit: 8, regroup: true).status() == 200
     expect layers_of("art") == [whole] and layers_of("spare") == [whole]
     expect layers_of("math") == [os, layer_id(["app=math"])].sorted()
 
-    expect regroup(["art", "math", "spare"]).int_at("layer_count") == 3
+    expect publish(["art", "math", "spare"], regroup: true).int_at("layer_count") == 3
     expect layers_of("art") == [os, layer_id(["app=art"])].sorted() and layers_of("math").has(os)
   })
 }
@@ -1060,7 +1046,7 @@ test "a top-up is shorter than its visit said if a held layer is first published
     _ = upload("art", ["a=tea"])
     _ = publish(["art"])
     held = [layer_id(["b=tea"])]
-    visited = top_up_visit(["art"], held)
+    visited = visit(["art"], held, top_up: true)
     sources = json.decode<List<Text>>(visited.json_at("sources"))
     expect visited.int_at("top_up_bytes") == 2_048 and sources.is_empty()
 
