@@ -36,6 +36,18 @@ spec fn header_size(file: File) -> Int {
 // How many bytes a file adds to an archive.
 pub spec fn size_of(file: File) -> Int { header_size(file) + in_blocks(file.size) }
 
+// How many bytes the archive of these files has.
+pub spec fn length_of(files: [File]) -> Int { files.sum(file => size_of(file)) + end_marker.size }
+
+pub fn length(files: [File]) -> Size {
+  claim result == length_of(files)
+
+  var bytes = end_marker.size
+  for file in files { bytes += entry_size(file) }
+
+  bytes
+}
+
 pub fn entry_size(file: File) -> Size {
   claim result == size_of(file)
 

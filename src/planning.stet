@@ -228,7 +228,7 @@ fn Catalog.layer_of(self, state: ProofOnly<State>, files: [FileId]) -> (Digest, 
   var listing = Listing.new(), bytes = archive.end_marker.size
   for done, position in positions {
     invariant listing.files == @files_at(positions[..done])
-    invariant bytes == listing.files.sum(file => archive.size_of(file)) + archive.end_marker.size
+    invariant bytes == archive.length_of(listing.files)
 
     listing.add(@entries[position].file)
     bytes += @entries[position].bytes

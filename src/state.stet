@@ -108,8 +108,7 @@ pub proof fn State.files_ignore_order(self, ids: [FileId], reordered: [FileId]) 
 pub spec fn State.is_labeled_right(self, id: Digest, layer: Layer) -> Bool {
   @has_files(layer.files)
     and file_sets.is_name_of(id, @files_of(layer.files))
-    and layer.bytes
-      == @files_of(layer.files).sum(file => archive.size_of(file)) + archive.end_marker.size
+    and layer.bytes == archive.length_of(@files_of(layer.files))
 }
 
 pub fn State.content(self, sha256: Digest) -> Content {

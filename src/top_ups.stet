@@ -85,7 +85,7 @@ pub spec fn TopUp.answers(self, state: State, wanted: Wanted) -> Bool {
         and not file.executable
         and state.contents.row(file.sha256)?.size == file.size
     })
-    and @bytes == @files.sum(file => archive.size_of(file)) + archive.end_marker.size
+    and @bytes == archive.length_of(@files)
 }
 
 pub fn plan(state: State, wanted: Wanted) -> TopUp {
@@ -116,16 +116,7 @@ pub fn plan(state: State, wanted: Wanted) -> TopUp {
   lacking = lacking_contents(state, wanted)
   files = lacking.map(sha256 => File { path: sha256, sha256, size: state.content(sha256).size })
   prove files.map(file => file.sha256) == lacking
-  TopUp { files, bytes: archive_size(files) }
-}
-
-fn archive_size(files: [File]) -> Size {
-  claim result == files.sum(file => archive.size_of(file)) + archive.end_marker.size
-
-  var bytes = archive.end_marker.size
-  for file in files { bytes += archive.entry_size(file) }
-
-  bytes
+  TopUp { files, bytes: archive.length(files) }
 }
 
 fn lacking_contents(state: State, wanted: Wanted) -> List<Digest> {
