@@ -45,30 +45,10 @@ spec fn is_needed(state: State, visit: Visit, id: Digest) -> Bool {
   }
 }
 
+spec fn FetchList.ids_to_fetch(self) -> [Digest] { @fetch.map(item => item.id) }
+
 fn fetch_list(state: State, visit: Visit) -> FetchList {
   claim succeeds == every name in visit.setups { state.published.row(name) is not none }
-
-  // Nobody arrives at a school without a layer, by not fetching it or by leaving it behind.
-  claim if succeeds {
-    every id: Digest {
-      if is_needed(state, visit, id) {
-        not result.spare.has(id) and (visit.held.has(id) or result.fetch.any(item => item.id == id))
-      }
-    }
-  }
-
-  // Nobody fetches a layer that they don't need or already hold, or fetches one twice.
-  claim if succeeds {
-    every item in result.fetch {
-      is_needed(state, visit, item.id) and not visit.held.has(item.id)
-    }
-  }
-
-  claim if succeeds {
-    every i in 0..result.fetch.size {
-      every j in 0..i { result.fetch[i].id != result.fetch[j].id }
-    }
-  }
 
   // Each setup that was named comes back in its place, with its own version and list of layers.
   claim if succeeds {
@@ -80,34 +60,43 @@ fn fetch_list(state: State, visit: Visit) -> FetchList {
     }
   }
 
-  // Each size is that layer's, and the total is their sum.
-  claim if succeeds {
-    every item in result.fetch { state.layers.row(item.id)?.bytes == item.bytes }
-  }
-
-  claim if succeeds { result.fetch_bytes == result.fetch.sum(item => item.bytes) }
-
-  // The spare layers are just those that are held and not needed, once each.
+  // Nobody arrives at a school without a layer because they weren't told to fetch it.
   claim if succeeds {
     every id: Digest {
+      if is_needed(state, visit, id) { visit.held.has(id) or result.ids_to_fetch().has(id) }
+    }
+  }
+
+  // Nobody fetches a layer twice, or one that they don't need or already hold.
+  claim if succeeds {
+    result.ids_to_fetch().all_distinct(id => id) and every id in result.ids_to_fetch() {
+      is_needed(state, visit, id) and not visit.held.has(id)
+    }
+  }
+
+  // The spare layers are just those that are held and not needed, once each. So nobody leaves
+  // behind one that they need.
+  claim if succeeds {
+    result.spare.all_distinct(id => id) and every id: Digest {
       result.spare.has(id) == (visit.held.has(id) and not is_needed(state, visit, id))
     }
   }
 
-  claim if succeeds { result.spare.all_distinct(id => id) }
+  // Each size is that layer's, and the total is their sum.
+  claim if succeeds {
+    result.fetch_bytes == result.fetch.sum(item => item.bytes)
+      and every item in result.fetch { state.layers.row(item.id)?.bytes == item.bytes }
+  }
 
   // If it's asked, and only then, it describes the top-up for its own `fetch` and `held`.
   claim if succeeds and not visit.top_up { result.top_up_bytes is none and result.sources is none }
   claim if succeeds and visit.top_up {
-    any top_up: TopUp {
-      top_up.answers(state, Wanted { layers: result.fetch.map(item => item.id), held: visit.held })
-        and result.top_up_bytes == top_up.bytes
-    }
-  }
-
-  claim if succeeds and visit.top_up {
     result.sources is some(ids)
-      and top_ups.are_sources(ids, state, result.fetch.map(item => item.id), visit.held)
+      and top_ups.are_sources(ids, state, result.ids_to_fetch(), visit.held)
+      and any top_up: TopUp {
+        top_up.answers(state, Wanted { layers: result.ids_to_fetch(), held: visit.held })
+          and result.top_up_bytes == top_up.bytes
+      }
   }
 
   setups = visit.setups.map(name => needed_setup(state, name))
@@ -134,9 +123,7 @@ fn needed_setup(state: State, name: SetupName) -> NeededSetup {
 // Returns each of `ids` that isn't in `excluded`, once.
 fn difference(ids: [Digest], excluded: [Digest]) -> List<Digest> {
   claim every id: Digest { result.has(id) == (ids.has(id) and not excluded.has(id)) }
-  claim every i in 0..result.size {
-    every j in 0..i { result[i] != result[j] }
-  }
+  claim result.all_distinct(id => id)
 
   var seen = Set.of(excluded), found = List<Digest>()
   for done, id in ids {
