@@ -16,7 +16,7 @@ pub type Numbered {
   states: ProofOnly<List<State>>,
 }
   claim every later: State {
-    if comes_after(later, @states) { stands_for(later, @upload, @sent) }
+    if comes_after(later, @states) { is_upload_of(later, @upload, @sent) }
   }
 
 // The rule that a file never changes makes this true of any later state of the store.
@@ -27,7 +27,7 @@ spec fn comes_after(later: State, states: [State]) -> Bool {
 pub spec fn Numbered.was_made_before(self, later: State) -> Bool { comes_after(later, @states) }
 
 // In this state, the upload has the set's version and each of its files once, and no other file.
-pub spec fn stands_for(state: State, upload: Upload, set: FileSet) -> Bool {
+pub spec fn is_upload_of(state: State, upload: Upload, set: FileSet) -> Bool {
   upload.version == set.version
     and state.has_files(upload.files)
     and is_permutation(state.files_of(upload.files), set.files)
@@ -82,7 +82,7 @@ pub fn number(caller: Staff<Text>, sent: FileSet) -> Numbered {
 // setup's layers writes each file that was sent once, and nothing else.
 pub proof fn layers_unpack_to_what_was_sent(state: State, name: SetupName, sent: FileSet) {
   require state.has_exact_layers(name)
-  require state.uploads.row(name) is some(upload) and stands_for(state, upload, sent)
+  require state.uploads.row(name) is some(upload) and is_upload_of(state, upload, sent)
   claim state.published.row(name) is some(setup)
     and is_permutation(state.files_of(state.unpacked(setup.layers)), sent.files)
 

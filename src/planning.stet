@@ -104,19 +104,19 @@ fn Catalog.layers_for(
   proved require @is_from(state)
   claim every id, layer in result.0 { state.is_labeled_right(id, layer) }
   claim result.1.size == setup_count
-  claim every setup, ids in result.1 { stands_for(result.0, ids, groups, setup) }
+  claim every setup, ids in result.1 { are_layers_for(result.0, ids, groups, setup) }
 
   var layers = Map<Digest, Layer>(), stacks = List.filled_by(setup_count, _ => List<Digest>())
   for done, group in groups {
     invariant every id, layer in layers { state.is_labeled_right(id, layer) }
     invariant stacks.size == setup_count
-    invariant every setup, ids in stacks { stands_for(layers, ids, groups[..done], setup) }
+    invariant every setup, ids in stacks { are_layers_for(layers, ids, groups[..done], setup) }
 
     (id, layer) = @layer_of(state, group.files)
     spec (earlier_layers, earlier_stacks) = (layers, stacks)
     add_layer(edit layers, id, layer)
     add_to_stacks(edit stacks, id, group.setups)
-    prove every setup, ids in stacks { stands_for(layers, ids, groups[..done + 1], setup) } by {
+    prove every setup, ids in stacks { are_layers_for(layers, ids, groups[..done + 1], setup) } by {
       prove every file: FileId {
         plans.copies(layers, earlier_stacks[setup], file)
           == plans.copies(earlier_layers, earlier_stacks[setup], file)
@@ -128,7 +128,7 @@ fn Catalog.layers_for(
 }
 
 // The layers with these ids are as many as the setup's groups, and have the same files.
-spec fn stands_for(
+spec fn are_layers_for(
   layers: Map<Digest, Layer>,
   ids: [Digest],
   groups: [Group],

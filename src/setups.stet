@@ -42,15 +42,15 @@ fn show(_: SignedIn<Text>, request: Request, name: SetupName) -> SetupView {
 }
 
 type PageSize = Int where 1 <= it <= 200
-data Wanted is http.Query { from: Text = "", limit: PageSize = 50 }
+data PageQuery is http.Query { from: Text = "", limit: PageSize = 50 }
 
 data SetupPage { layer_limit: Int, setups: List<SetupView>, next: Text? }
 SetupPage is Json { writes_null = true }
 
-fn list(_: SignedIn<Text>, request: Request, wanted: Wanted) -> SetupPage {
+fn list(_: SignedIn<Text>, request: Request, query: PageQuery) -> SetupPage {
   database.read(request, state => {
-    page = state.uploads.all()
-      .page(wanted.from, wanted.limit, (name, row) => some(view(state, name, row)))
+    page =
+      state.uploads.all().page(query.from, query.limit, (name, row) => some(view(state, name, row)))
     SetupPage { layer_limit: state.layer_limit, setups: page.items, next: page.next }
   })
 }
@@ -75,7 +75,7 @@ fn upload(caller: Staff<Text>, request: Request, name: SetupName, manifest: Mani
 
     // The saved upload has the files that were sent.
     claim if numbered.was_made_before(state) {
-      state.uploads.row(name) is some(saved) and numbering.stands_for(state, saved, numbered.sent)
+      state.uploads.row(name) is some(saved) and numbering.is_upload_of(state, saved, numbered.sent)
     }
 
     numbered.save(edit state, name)

@@ -22,7 +22,7 @@ pub fn add_routes(edit router: http.Router<Text>) {
 // The last three fields are for going on after a download broke off. They leave out the contents up
 // to `after`, those in `skip`, and those past `through`. With `through`, a `skip` that's too long
 // for one request can be spread over several.
-pub data Wanted is Json {
+pub data TopUpRequest is Json {
   layers: List<Digest>,
   held: List<Digest> = [],
   after: Digest? = none,
@@ -33,7 +33,7 @@ pub data Wanted is Json {
 // Each file's path is its hash, and `bytes` is the size of their archive.
 pub data TopUp { files: List<File>, bytes: Size }
 
-fn download(_: SignedIn<Text>, edit out: http.Stream, request: Request, wanted: Wanted) {
+fn download(_: SignedIn<Text>, edit out: http.Stream, request: Request, wanted: TopUpRequest) {
   claim before layers.send_archive(_, _, files, bytes) {
     any plan(_, asked) returned made {
       identical(asked, wanted) and files == made.files and bytes == made.bytes
@@ -59,7 +59,7 @@ spec fn is_in(state: State, ids: [Digest], sha256: Digest) -> Bool {
   any id in ids { has_content(state, id, sha256) }
 }
 
-spec fn is_lacking(state: State, wanted: Wanted, sha256: Digest) -> Bool {
+spec fn is_lacking(state: State, wanted: TopUpRequest, sha256: Digest) -> Bool {
   is_in(state, wanted.layers, sha256)
     and not is_in(state, wanted.held, sha256)
     and not wanted.skip.has(sha256)
@@ -77,7 +77,7 @@ spec fn TopUp.contents(self) -> [Digest] { @files.map(file => file.sha256) }
 
 // It has just the contents that are lacking, in ascending order, with their true sizes and no
 // marks.
-pub spec fn TopUp.answers(self, state: State, wanted: Wanted) -> Bool {
+pub spec fn TopUp.answers(self, state: State, wanted: TopUpRequest) -> Bool {
   (every sha256: Digest { @contents().has(sha256) == is_lacking(state, wanted, sha256) })
     and are_ascending(@contents())
     and (every file in @files {
@@ -88,7 +88,7 @@ pub spec fn TopUp.answers(self, state: State, wanted: Wanted) -> Bool {
     and @bytes == archive.length_of(@files)
 }
 
-pub fn plan(state: State, wanted: Wanted) -> TopUp {
+pub fn plan(state: State, wanted: TopUpRequest) -> TopUp {
   claim succeeds == every id in wanted.layers { state.layers.row(id) is not none }
   claim if succeeds { result.answers(state, wanted) }
 
@@ -119,7 +119,7 @@ pub fn plan(state: State, wanted: Wanted) -> TopUp {
   TopUp { files, bytes: archive.length(files) }
 }
 
-fn lacking_contents(state: State, wanted: Wanted) -> List<Digest> {
+fn lacking_contents(state: State, wanted: TopUpRequest) -> List<Digest> {
   claim every sha256: Digest { result.has(sha256) == is_lacking(state, wanted, sha256) }
   claim are_ascending(result)
 

@@ -5,7 +5,7 @@ import server/http { Request, SignedIn }
 import server/verbs { Verbs }
 import ./digest { Digest }
 import ./state { database, SetupName, State }
-import ./top_ups { TopUp, Wanted }
+import ./top_ups { TopUp, TopUpRequest }
 
 // It's a POST because the lists can be too long for an address. It saves nothing.
 pub fn add_routes(edit router: http.Router<Text>) {
@@ -94,7 +94,7 @@ fn fetch_list(state: State, visit: Visit) -> FetchList {
     result.sources is some(ids)
       and top_ups.are_sources(ids, state, result.ids_to_fetch(), visit.held)
       and any top_up: TopUp {
-        top_up.answers(state, Wanted { layers: result.ids_to_fetch(), held: visit.held })
+        top_up.answers(state, TopUpRequest { layers: result.ids_to_fetch(), held: visit.held })
           and result.top_up_bytes == top_up.bytes
       }
   }
@@ -106,7 +106,8 @@ fn fetch_list(state: State, visit: Visit) -> FetchList {
   fetch_bytes = fetch.sum(download => download.bytes)
   var list = FetchList { setups, fetch, fetch_bytes, spare: difference(visit.held, needed) }
   if visit.top_up {
-    list.top_up_bytes = top_ups.plan(state, Wanted { layers: lacking, held: visit.held }).bytes
+    list.top_up_bytes =
+      top_ups.plan(state, TopUpRequest { layers: lacking, held: visit.held }).bytes
     list.sources = top_ups.sources(state, lacking, visit.held)
   }
 

@@ -6,7 +6,7 @@ part of top_ups
 pub proof fn length_never_changes(
   earlier: State,
   later: State,
-  wanted: Wanted,
+  wanted: TopUpRequest,
   promised: TopUp,
   sent: TopUp,
 ) {
