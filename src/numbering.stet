@@ -35,10 +35,30 @@ pub spec fn is_upload_of(state: State, upload: Upload, set: FileSet) -> Bool {
 
 pub fn Numbered.save(self, edit state: State, name: SetupName) { state.uploads.put(name, @upload) }
 
+// Returns the file's number, giving it one if it's new.
+fn number_file(edit state: State, file: File) -> FileId {
+  claim state.files.row(result) == file and state.keeps_files_of(old state)
+
+  if state.files.find(it => it.identity, (file.path, file.sha256, file.executable))
+      is some((id, known)) {
+    if known.size != file.size { panic("a content's size never changes") }
+    return id
+  }
+
+  id = state.files.size()
+  state.files.insert(id, file)
+  id
+}
+
 data Batch { ids: List<FileId>, state: ProofOnly<State> }
 
 fn number_batch(edit state: State, files: [File]) -> Batch {
-  ids = state.number_files(files)
+  claim state.keeps_files_of(old state)
+  claim state.has_files(result.ids) and state.files_of(result.ids) == files
+
+  var ids = List<FileId>()
+  for file in files { ids.push(number_file(edit state, file)) }
+
   Batch { ids, state: proof_only(state) }
 }
 

@@ -104,7 +104,7 @@ fn publish(caller: Staff<Text>, request: Request, publication: Publication) -> R
       and every name: SetupName { planned.has(name) == publication.setups.has(name) }
   }
 
-  claim before State.publish(_, _, saved) {
+  claim before Plan.save(saved, _, _) {
     any planning.plan(_, _, _, _) returned made { identical(made, saved) }
   }
 
@@ -142,7 +142,7 @@ fn publish(caller: Staff<Text>, request: Request, publication: Publication) -> R
 
     check_still_applies(state, publication, plan)
     summary = summarize(state, plan)
-    state.publish(publication.setups, plan)
+    plan.save(edit state, publication.setups)
     http.json_of(200, summary)
   })
 }

@@ -50,6 +50,6 @@ test "a plan is refused if another has given its setup other layers that are up 
 
 test "a plan that's sent twice at once is accepted twice" {
   var (now, plan) = planned_for_art()
-  now.publish(["art"], plan)
+  plan.save(edit now, ["art"])
   expect refusal(now, plan, sets_limit: false) is none
 }

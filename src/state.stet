@@ -1,11 +1,9 @@
 // The stored data, and the rules that it follows.
-import error
 import server/saved_state { Tx }
 import server/store
 import ./archive
 import ./digest { Digest }
 import ./file_sets { ContentSize, File }
-import ./plans { Plan }
 
 // The bytes themselves are in a file, which is saved before this row is (contents.stet).
 pub data Content { size: ContentSize }
@@ -55,31 +53,6 @@ pub type State {
 pub State is store.Tables
 
 pub const database = saved_state.Database<State>.new()
-
-// Returns the file's number, giving it one if it's new.
-fn State.number_file(edit self, file: File) -> FileId {
-  claim @files.row(result) == file and @keeps_files_of(old self)
-
-  if @files.find(it => it.identity, (file.path, file.sha256, file.executable))
-      is some((id, known)) {
-    if known.size != file.size { panic("a content's size never changes") }
-    return id
-  }
-
-  id = @files.size()
-  @files.insert(id, file)
-  id
-}
-
-pub fn State.number_files(edit self, files: [File]) -> List<FileId> {
-  claim @keeps_files_of(old self)
-  claim @has_files(result) and @files_of(result) == files
-
-  var ids = List<FileId>()
-  for file in files { ids.push(@number_file(file)) }
-
-  ids
-}
 
 // Each number that the earlier state had given out still stands for the same file.
 pub spec fn State.keeps_files_of(self, earlier: State) -> Bool {
@@ -131,64 +104,6 @@ pub spec fn State.differs_only_in(self, before: State, name: SetupName) -> Bool 
         and @published.row(other) == before.published.row(other)
     }
   }
-}
-
-// A layer's id is a hash of its files, so one that's stored under the same id should be the same.
-fn State.add_layers(edit self, layers: Map<Digest, Layer>) {
-  claim identical(self, State { ..old self, layers: @layers })
-  claim if succeeds {
-    every id: Digest {
-      @layers.row(id) == (layers.get(id) else (old @layers).row(id))
-    }
-  }
-
-  // No published layer is replaced.
-  claim every id: Digest {
-    if (old @layers).row(id) is some(layer) { @layers.row(id) == layer }
-  }
-
-  for id, layer in layers {
-    match @layers.read(id, stored => stored == layer) {
-      none => @layers.insert(id, layer)
-      some(true) => {}
-      some(false) => fail error.other("two different layers have the id {id}")
-    }
-  }
-}
-
-pub fn State.publish(edit self, names: [SetupName], plan: Plan) {
-  // The named setups get the plan's layers, and every other setup keeps the ones that it had.
-  claim every name: SetupName {
-    @published.row(name)
-      == if succeeds and names.has(name) {
-        plan.published(name)
-      } else {
-        (old @published).row(name)
-      }
-  }
-
-  claim if succeeds {
-    @layer_limit == plan.limit and every name in names { plan.setups.has(name) }
-  }
-
-  // The plan's layers are stored as they were planned, and no other is added.
-  claim if succeeds {
-    every id: Digest {
-      @layers.row(id) == (plan.layers.get(id) else (old @layers).row(id))
-    }
-  }
-
-  // No published layer is replaced.
-  claim every id: Digest {
-    if (old @layers).row(id) is some(layer) { @layers.row(id) == layer }
-  }
-
-  @add_layers(plan.layers)
-  for name in names {
-    @published.put(name, plan.published(name) else panic("a plan has each setup that's named"))
-  }
-
-  @layer_limit = plan.limit
 }
 
 // How many times unpacking these layers writes a file.

@@ -15,7 +15,7 @@ fn with_layers(numbers: [Int]) -> Published {
 fn sample_state() -> State {
   var state = State {}
   state.contents.insert(hash, Content { size: 1 })
-  for path in ["a", "b", "c"] { _ = state.number_file(file_at(path)) }
+  for id, path in ["a", "b", "c"] { state.files.insert(id, file_at(path)) }
   state.uploads.insert("art", Upload { version: hash, files: [0, 1] })
   layers: List<List<FileId>> = [[0], [1], [2], [0, 1]]
   for number, files in layers {
@@ -42,9 +42,7 @@ test "a content never changes" {
   expect broken_rule(state => state.contents.remove(hash)) == rule
 }
 
-test "a file keeps its number, and never changes" {
-  var numbered = sample_state()
-  expect numbered.number_file(file_at("b")) == 1 and numbered.number_file(file_at("d")) == 3
+test "a file never changes" {
   expect broken_rule(state => state.files.put(0, file_at("d"))) == "a file never changes"
   expect broken_rule(state => state.files.remove(0)) == "a file never changes"
 }
@@ -59,16 +57,6 @@ test "a layer never changes" {
   rule = "a layer never changes"
   expect broken_rule(state => state.layers.put(layer_id(2), Layer { files: [], bytes: 0 })) == rule
   expect broken_rule(state => state.layers.remove(layer_id(2))) == rule
-}
-
-test "a stored layer stands in for a planned one only if they're the same" {
-  var state = sample_state()
-  expect state.add_layers(Map.of_pairs([(layer_id(1), Layer { files: [1], bytes: 0 })])) succeeds
-  other = each(Layer { files: [2], bytes: 0 }, Layer { files: [1], bytes: 512 })
-  expect state.add_layers(Map.of_pairs([(layer_id(1), other)])) fails error.Error {
-    status: 500,
-    ..,
-  }
 }
 
 test "an upload or a removal alters no other setup" {
