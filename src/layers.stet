@@ -3,9 +3,8 @@ import error
 import json { Json }
 import server/http { Request, SignedIn }
 import server/verbs { Verbs }
-import ./archive
-import ./contents
 import ./digest { Digest }
+import ./downloads
 import ./file_sets { File }
 import ./state { database, State }
 
@@ -44,23 +43,10 @@ fn show(_: SignedIn<Text>, request: Request, id: Digest) -> LayerView {
 }
 
 fn download(_: SignedIn<Text>, edit out: http.Stream, id: Digest, request: Request) {
-  claim before send_archive(_, _, files, bytes) {
+  claim before downloads.send_archive(_, _, files, bytes) {
     any view(_, asked) returned made { asked == id and files == made.files and bytes == made.bytes }
   }
 
   layer = database.read(request, state => view(state, id))
-  send_archive(edit out, "{id}.tar", layer.files, layer.bytes)
-}
-
-pub fn send_archive(edit out: http.Stream, name: Str, files: [File], bytes: Size) {
-  out.send_with(http.download(name, []), to => {
-    to.set_length(bytes)
-    for file in files {
-      to.add(archive.header(file))
-      contents.read(file.sha256, chunk => to.add(chunk))
-      to.add(archive.padding(file.size))
-    }
-
-    to.add(archive.end_marker)
-  })
+  downloads.send_archive(edit out, "{id}.tar", layer.files, layer.bytes)
 }

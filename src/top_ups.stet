@@ -7,8 +7,8 @@ import server/http { Request, SignedIn }
 import server/verbs { Verbs }
 import ./archive
 import ./digest { Digest }
+import ./downloads
 import ./file_sets { File }
-import ./layers
 import ./state { database, FileId, State }
 
 // It's a POST because the lists can be too long for an address. It saves nothing.
@@ -34,14 +34,14 @@ pub data TopUpRequest is Json {
 pub data TopUp { files: List<File>, bytes: Size }
 
 fn download(_: SignedIn<Text>, edit out: http.Stream, request: Request, wanted: TopUpRequest) {
-  claim before layers.send_archive(_, _, files, bytes) {
+  claim before downloads.send_archive(_, _, files, bytes) {
     any plan(_, asked) returned made {
       identical(asked, wanted) and files == made.files and bytes == made.bytes
     }
   }
 
   top_up = database.read(request, state => plan(state, wanted))
-  layers.send_archive(edit out, "top-up.tar", top_up.files, top_up.bytes)
+  downloads.send_archive(edit out, "top-up.tar", top_up.files, top_up.bytes)
 }
 
 spec fn has_file(state: State, id: Digest, file: FileId) -> Bool {
