@@ -30,6 +30,8 @@ data Piece {
 // `by_size` also has pieces that the setup has left, which are dropped when they come up.
 data Stack { layer_count: Size = 0, by_size: Heap<(Size, PieceId)> = Heap() }
 
+// `over_limit` is the setups whose stacks are taller than the limit. The stacks say that too, but a
+// step intersects it with the setups of each piece that it looks at, which is only fast for a set.
 type Merger { limit: LayerLimit, pieces: List<Piece>, stacks: List<Stack>, over_limit: BitSet }
 
 // Returns groups that give each setup the same files as before, in at most `limit` of them.

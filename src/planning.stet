@@ -9,8 +9,9 @@ import ./merging
 import ./plans { Plan, PlannedSetup }
 import ./state { no_file, FileId, Layer, LayerLimit, SetupName, State, Upload }
 
-// Returns layers for the latest uploads of the named setups. With `regroup`, it ignores the layers
-// that they have now.
+// Returns layers for the latest uploads of the named setups. With `regroup`, a layer that only
+// named setups have now isn't reused. One that any other setup has still is, wherever it fits, so a
+// named setup may keep it.
 pub fn plan(state: State, names: [SetupName], limit: LayerLimit, regroup: Bool) -> Plan {
   claim succeeds == every name in names { state.uploads.row(name) is not none }
   claim if succeeds { result.limit == limit }
