@@ -18,6 +18,7 @@ None.
 7. Without `after`, `skip` or `through`, a top-up and the layers that I hold have every content of
    the layers that I asked for. It never has a content twice, one that I hold, or one that I don't
    need, and its length is what my visit said, unless a held layer was first published in between.
+   Then it may be shorter. Sending the visit's `sources` as `held` avoids that, and the command does.
 8. A layer that the command rebuilds is, byte for byte, the archive that the store sends for that id.
 9. A file unpacks as executable just when it was uploaded as executable.
 10. If the store is sound and reachable, and the archives fit on my disk, running the command again
@@ -26,37 +27,21 @@ None.
     exactly the version that's listed.
 
 ## Other rules
-- Uploading and publishing are separate. An upload changes no download, and a publication gives new
-  layers only to the setups that it names.
-- There's one layer limit for the whole store. It's lowered in one publication, which has to name
-  every setup that's over it.
-- A file is a path, bytes and whether it's marked as executable. Other permissions, owners, times,
-  links and empty folders aren't kept.
-- In a layer's archive a marked file has mode 755, and any other 644. A top-up's entries all have 644.
-- `executable` is `true`, `false` or left out. Anything else, even `null`, gets 400.
-- Changing only a mark changes the file, so it gives a new version and new layers, but adds nothing
-  to a top-up. Setups that mark a file differently share its content, and not a layer that has it.
-- The upload command marks a file just when its owner may execute it, whoever runs the command.
-- On Windows it marks just the names that end in `.exe`, `.com`, `.bat` or `.cmd`, so a setup for Linux
-  or Mac laptops is uploaded from one of those systems.
-- The laptops run several systems, so paths are compared byte for byte, and staff answer for names
-  that suit theirs. `Readme` beside `README`, `CON` and a name of over 255 bytes are all accepted.
-- The store deletes no layer or content. It refuses new data once memory is three quarters full.
-- Uploading a setup doesn't reread its stored contents, so only a download finds a damaged one.
-- An update replaces whole layers, which top-ups make cheap.
-- A path is relative, has `/` between its names, and is at most 4,096 bytes. It can't have an empty
-  name, `.`, `..`, a backslash, an ASCII control character or a drive such as `C:`.
-- The upload command checks every path before it reads or sends a file. It lists each one that the store
-  would refuse, with one reason. An empty folder's name isn't checked.
-- Both commands accept an address that ends in `/`.
-- A setup can't list a path twice, or use one for both a file and a folder (400 `path_clash`).
+These are the ones that neither SPEC.md nor README.md gives.
+
+**Setups and files**
 - A setup's name is up to 100 ASCII letters, digits, `.`, `_` and `-`, and doesn't begin with `.`.
   Any other name in an address gets 404, as does a hash that isn't in lower case.
+- A path is relative, has `/` between its names, and is at most 4,096 bytes. It can't have an empty
+  name, `.`, `..`, a backslash, an ASCII control character or a drive such as `C:`. A setup can't list
+  a path twice, or use one for both a file and a folder (400 `path_clash`).
+- The laptops run several systems, so paths are compared byte for byte, and staff answer for names
+  that suit theirs. `Readme` beside `README`, `CON` and a name of over 255 bytes are all accepted.
+- A mark is part of a file, but not of its content. So changing one gives a new version and new layers
+  but adds nothing to a top-up, and setups that mark a file differently share no layer that has it.
 - A setup may have no files, and then has no layers.
-- A setup has at most 250,000 files, in a request of up to 64 MiB, and a file at most 1 TiB. The
-  layer limit is 1 to 100.
-- A publication may be 1 MiB, which fits 10,000 setups with the longest names. A visit names at most
-  1,000 setups, in up to 16 MiB, which fits twice as many held layers as it can need.
+
+**Publishing and visits**
 - Publishing takes a setup's latest upload, even if the setup is only named to lower the limit.
   Until then, visits get the version that was published last, or 404 if there's none.
 - Publishing a setup whose files haven't changed keeps its layers, unless it's regrouped or is over
@@ -66,30 +51,32 @@ None.
     that this one would have had to keep.
   - `limit_changed` if the limit does, unless this publication sets a limit of its own.
 - A held layer that the store doesn't know is listed as spare.
-- A layer's download that breaks off starts again from the beginning. A top-up can go on after its
-  last whole content.
+
+**Limits**
+- A file is at most 1 TiB, and the layer limit is 1 to 100.
+- A page of setups has 50, unless its `limit` asks for another number from 1 to 200.
+- A publication may be 1 MiB, which fits 10,000 setups with the longest names. A visit names at most
+  1,000 setups, in up to 16 MiB, which fits twice as many held layers as it can need.
 - A top-up's request may be 32 MiB, which fits the longest `held` that a visit takes together with
   the longest `fetch` that it gives, and 100,000 contents in `skip`.
-- A top-up may be shorter than its visit said, if a held layer was first published in between.
-  Sending the visit's `sources` as `held` avoids that, and the command does.
-- In a technician's folder, any file that's named by 64 hex digits in lower case and `.tar` is the
-  command's own. So `--prune` removes one that isn't needed, even if it's unknown or damaged.
-- The command asks for no top-up if it lacks no content, and then prints 0 bytes.
-- The command doesn't retry. After a broken download it fails, and the next run goes on from there,
-  even if it names other setups or they've been updated.
-- Whatever happened in between, going on takes at most about twice as long as the same run in an empty
-  folder, besides checking the folder's archives as any run does. The store sends it no more top-up
-  than for an empty folder, and no content that had arrived whole.
-- The command's working files have names that begin with `.top-up.`. A second run in a folder is
-  refused while the first is at work.
-- No working file that a run writes is larger than its largest new archive, so a FAT32 stick only has
-  to take each archive. A write that fails names its file.
-- If the disk fills up, and the archives would fit without the working files, the command removes
-  those and downloads the remaining layers whole, so rule 10 outranks not downloading a content twice.
-  Spare archives count among those that have to fit, even with `--prune`.
+- The store deletes no layer or content. It refuses new data once memory is three quarters full.
+
+**The two commands**
+- Both accept an address that ends in `/`.
+- The upload command checks every path before it reads or sends a file, and gives one reason for each
+  that the store would refuse. An empty folder's name isn't checked.
+- In a technician's folder, the command's own files are its working files, whose names begin with
+  `.top-up.`, and any that's named by 64 hex digits in lower case and `.tar`. So `--prune` removes such
+  an archive if it isn't needed, even if it's unknown or damaged.
+- A second run in a folder is refused while the first is at work.
+- The technicians' command asks for no top-up if it lacks no content, and then prints 0 bytes.
+- It doesn't retry. The next run goes on from a failed one, even if it names other setups or they've
+  been updated. That takes at most about twice as long as in an empty folder, besides checking the
+  archives as any run does. It's sent no more top-up than for an empty folder, and no content that had
+  arrived whole, unless a full disk makes it download layers whole, since rule 10 comes first.
+- No working file that a run writes is larger than its largest new archive. Spare archives count among
+  those that have to fit on the disk, even with `--prune`. A write that fails names its file.
 - `visit.json` is the reply to the run's last visit, in which no archive that it found damaged is
-  held, with any earlier setups added. It's saved before pruning, so a run that fails or is killed
-  while it prunes leaves the new one.
-- An earlier setup is listed once, even if its run named it twice. One entry that isn't a name, a
-  version and layers makes all of `visit.json` count as listing none.
-- The server won't start without both lists of tokens, or if a token is in both.
+  held. It's saved before pruning, so a run that fails or is killed while it prunes leaves the new one.
+  An earlier setup is listed there once, even if its run named it twice. One entry that isn't a name, a
+  version and layers makes the whole file count as listing none.
