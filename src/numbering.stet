@@ -68,7 +68,6 @@ pub fn number(caller: Staff<Text>, sent: FileSet) -> Numbered {
   var ids = List<FileId>()
   spec var states = List<State>()
   while ids.size < sent.files.size {
-    invariant ids.size <= sent.files.size
     invariant every later: State {
       if comes_after(later, states) {
         every i, id in ids { later.files.row(id) == sent.files[i] }

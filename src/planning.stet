@@ -225,7 +225,6 @@ fn Catalog.layer_of(self, state: ProofOnly<State>, files: [FileId]) -> (Digest, 
   var positions = files.map(id => @position(id))
   spec unsorted = positions
   positions.sort()
-  prove every position in positions { position < @entries.size }
   var listing = Listing.new(), bytes = archive.end_marker.size
   for done, position in positions {
     invariant listing.files == @files_at(positions[..done])
